@@ -1,0 +1,100 @@
+// Carries a count through a joint's drive and its slack.
+//
+// Distances here are whole numbers of parts. A part is a fraction of a degree or a millimeter
+// that's chosen for each drive so that nothing has to be rounded.
+import ./counter { Move }
+
+// Forward is the way that the joint's position rises.
+pub type Direction = forward | backward
+
+// Which way the slack is taken up. While it's `loose`, the motor turns and the joint stands still.
+pub type Slack = forward | backward | loose | absent
+
+pub type TickParts = Int where -(1 << 60) <= it <= 1 << 60 and it != 0
+pub type SlackParts = Int where it >= 0
+pub type HomeParts = i128 where -(1 << 100) <= it <= 1 << 100
+pub type PartsPerUnit = i128 where 1 <= it <= 1 << 100
+
+pub data Drive {
+  parts_per_unit: PartsPerUnit,
+  tick: TickParts,  // negative if the count falls as the joint moves forward
+  slack: SlackParts,
+  home: HomeParts,
+  homing: Direction,
+}
+
+// `ticks` is the unwrapped count. It's 0 at home, with the slack taken up in the homing direction.
+// `play` is how far the motor can turn forward before the joint follows.
+pub data Pose { ticks: Int, play: SlackParts }
+
+// The unwrapped count no longer fits in 64 bits.
+pub data CountOverflow {}
+
+pub fn Drive.allows(self, pose: Pose) -> Bool { pose.play <= @slack }
+
+// The play that's left once the joint has moved in its homing direction.
+pub fn Drive.homing_play(self) -> SlackParts {
+  match @homing {
+    :forward => 0
+    :backward => @slack
+  }
+}
+
+pub fn Drive.position(self, pose: Pose) -> i128 {
+  @home + i128(pose.ticks) * @tick + pose.play - @homing_play()
+}
+
+pub fn Drive.slack_at(self, pose: Pose) -> Slack {
+  if @slack == 0 {
+    :absent
+  } else if pose.play == 0 {
+    :forward
+  } else if pose.play == @slack {
+    :backward
+  } else {
+    :loose
+  }
+}
+
+// Returns the pose after the motor has turned by `move` ticks without reversing.
+pub fn Drive.moved(self, pose: Pose, move: Move) -> Pose {
+  require @allows(pose)
+
+  claim succeeds == (Int.min_value() <= pose.ticks + move <= Int.max_value())
+  claim if succeeds { result.ticks == pose.ticks + move and @allows(result) }
+
+  // The joint never moves against the motor, or further than it. It falls short by at most the
+  // slack, and it doesn't move until the slack is taken up that way.
+  claim if succeeds {
+    motor = move * @tick
+    joint = @position(result) - @position(pose)
+    min(motor, 0) <= joint <= max(motor, 0)
+      and -@slack <= motor - joint <= @slack
+      and (joint <= 0 or result.play == 0)
+      and (joint >= 0 or result.play == @slack)
+  }
+
+  ticks = Int.of(pose.ticks + move) else fail CountOverflow {}
+  Pose { ticks, play: Int((pose.play - move * @tick).clamp(0, @slack)) }
+}
+
+// Returns the pose of a joint that's at home with this much play.
+pub fn Drive.at_home(self, play: SlackParts) -> Pose {
+  claim result.play == play
+  claim if play == @homing_play() { result.ticks == 0 and @position(result) == @home }
+
+  // With other play, home may lie between two ticks, and this is the nearer one.
+  claim -@tick.abs() <= 2 * (@position(result) - @home) <= @tick.abs()
+
+  parts = i128(@homing_play() - play) * @tick.sign()
+  ticks = parts.div_round(@tick.abs(), :half_up) else never
+  Pose { ticks: Int(ticks), play }
+}
+
+pub proof fn equal_counts_give_equal_positions(drive: Drive, first: Pose, second: Pose) {
+  require drive.allows(first), drive.allows(second)
+  require first.ticks == second.ticks
+  require drive.slack_at(first) == drive.slack_at(second), drive.slack_at(first) != :loose
+
+  claim drive.position(first) == drive.position(second)
+}
