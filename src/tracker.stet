@@ -1,0 +1,113 @@
+// Follows one joint from sample to sample, and keeps track of what can be trusted.
+import ./counter { Counter, Doubt, SpeedLimit, Step }
+import ./drive { Drive, Pose }
+
+pub type Unit = deg | mm
+
+pub data Joint { name: Text, unit: Unit, counter: Counter, limit: SpeedLimit, drive: Drive }
+
+pub data Sample { nanoseconds: Int, count: Int, is_home: Bool }
+
+// An `unhomed` joint has had no doubtful step, but its count runs from wherever the log began.
+pub type Status = unhomed | certain | uncertain
+
+// A visit to the home switch. It's measured if every step since the last one was trusted, and then
+// `drift` is the ticks that the count has gained, or lost if it's negative.
+pub type Visit = measured(drift: i128) | unmeasured
+
+pub data Reading { pose: Pose, status: Status, doubt: Doubt?, visit: Visit? }
+
+pub type BadSample = count_out_of_range | time_runs_backward
+
+pub type Tracker {
+  pub readonly joint: Joint,
+  last: Sample? = none,
+  pose: Pose,
+  status: Status = :unhomed,
+}
+  claim @joint.drive.allows(@pose)
+  claim if @last is some(last) {
+    @joint.counter.has(last.count) and (@status == :certain or not last.is_home)
+  }
+
+pub fn Tracker.new(joint: Joint) -> Tracker {
+  claim result.status == :unhomed and result.last is none
+
+  Tracker { joint, pose: Pose { ticks: 0, play: joint.drive.homing_play() } }
+}
+
+fn Tracker.step_to(self, sample: Sample) -> Step {
+  claim succeeds
+    == (@joint.counter.has(sample.count)
+      and (@last is not some(last) or last.nanoseconds <= sample.nanoseconds))
+
+  if not @joint.counter.has(sample.count) { fail BadSample.count_out_of_range }
+  last = @last else return Step { move: 0, doubt: none }
+  elapsed = i128(sample.nanoseconds) - last.nanoseconds
+  if elapsed < 0 { fail BadSample.time_runs_backward }
+  @joint.counter.step(last.count, sample.count, @joint.limit.reach(elapsed))
+}
+
+pub fn Tracker.add(edit self, sample: Sample) -> Reading {
+  claim if fails {
+    identical(self, old self)
+  } else {
+    @last == sample and @pose == result.pose and @status == result.status and @joint == old @joint
+  }
+
+  // Only a doubtful step makes a joint uncertain, and only the home switch makes it certain.
+  claim if succeeds {
+    result.status
+      == if sample.is_home {
+        :certain
+      } else if result.doubt is not none {
+        :uncertain
+      } else {
+        old @status
+      }
+  }
+
+  // The count changes by the counter's step, apart from the drift that a visit home reports.
+  claim if succeeds and old @last is some(last) {
+    reach = @joint.limit.reach(sample.nanoseconds - last.nanoseconds)
+    step = @joint.counter.step(last.count, sample.count, reach)
+    result.doubt == step.doubt and match result.visit {
+      none => result.pose.ticks == (old @pose).ticks + step.move
+      some(:measured(drift)) => result.pose.ticks + drift == (old @pose).ticks + step.move
+      some(:unmeasured) => true
+    }
+  }
+
+  // Nobody is told of a drift that could be a missed wrap.
+  claim if succeeds and result.visit is some(:measured(_)) {
+    old @status == :certain and result.doubt is none
+  }
+
+  // A joint becomes certain only by a visit, which puts it at home.
+  claim if succeeds and result.status == :certain and result.visit is none {
+    old @status == :certain and result.doubt is none
+  }
+
+  claim if succeeds and result.visit is not none {
+    sample.is_home and result.pose == @joint.drive.at_home(result.pose.play)
+  }
+
+  step = @step_to(sample)
+  var pose = @joint.drive.moved(@pose, step.move), status = @status, visit: Visit? = none
+  if step.doubt is not none {
+    // Nothing is known of how the motor turned, so the slack is assumed, as it is at the start.
+    pose.play = @joint.drive.homing_play()
+    status = :uncertain
+  }
+
+  // A switch that stays pressed is one visit, unless the joint may have left and come back unseen.
+  is_still_home = @last is some(previous) and previous.is_home and step.doubt is none
+  if sample.is_home and not is_still_home {
+    home = @joint.drive.at_home(pose.play)
+    visit = if status == :certain { :measured(i128(pose.ticks) - home.ticks) } else { :unmeasured }
+    (pose, status) = (home, :certain)
+  }
+
+  (@last, @pose, @status) = (sample, pose, status)
+  Reading { pose, status, doubt: step.doubt, visit }
+}

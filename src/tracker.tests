@@ -1,0 +1,62 @@
+// An 8-bit counter that moves by up to 100 ticks a nanosecond, with 4 ticks of slack.
+const joint = Joint {
+  name: "wrist",
+  unit: :deg,
+  counter: Counter { low: 0, high: 255 },
+  limit: SpeedLimit { rate: 100, extra: 0, divisor: 1 },
+  drive: Drive { parts_per_unit: 1, tick: 1, slack: 4, home: 0, homing: :backward },
+}
+
+fn home(nanoseconds: Int, count: Int) -> Sample { Sample { nanoseconds, count, is_home: true } }
+fn away(nanoseconds: Int, count: Int) -> Sample { Sample { nanoseconds, count, is_home: false } }
+
+fn readings(samples: [Sample]) -> List<Reading> {
+  var tracker = Tracker(joint)
+  samples.map(sample => tracker.add(sample))
+}
+
+fn counts(samples: [Sample]) -> List<(Int, Status)> {
+  readings(samples).map(reading => (reading.pose.ticks, reading.status))
+}
+
+fn visits(samples: [Sample]) -> List<Visit> {
+  readings(samples).filter_map(reading => reading.visit)
+}
+
+test "counts run from the start, and then from home" {
+  expect counts([away(0, 10), away(1, 250), home(2, 240), away(3, 20)])
+    == [(0, :unhomed), (-16, :unhomed), (0, :certain), (36, :certain)]
+}
+
+test "a gap leaves the joint uncertain until it's home" {
+  samples = [home(0, 200), away(5, 10), away(6, 250), home(7, 240), away(8, 250)]
+  expect counts(samples)
+    == [(0, :certain), (-190, :uncertain), (-206, :uncertain), (0, :certain), (10, :certain)]
+  expect visits(samples) == [:unmeasured, :unmeasured]
+}
+
+test "a step that's too fast does too" {
+  expect counts([home(0, 0), away(1, 128), away(2, 128)])
+    == [(0, :certain), (128, :uncertain), (128, :uncertain)]
+}
+
+test "a visit reports the ticks gained or lost, and corrects them" {
+  samples = [home(0, 50), away(1, 90), home(2, 53), away(3, 90), home(4, 51)]
+  expect visits(samples) == [:unmeasured, :measured(3), :measured(-2)]
+  expect counts(samples)[3] == (37, :certain)
+}
+
+test "slack isn't mistaken for drift when home is reached from the other side" {
+  expect visits([home(0, 50), away(1, 20), home(2, 54)]) == [:unmeasured, :measured(0)]
+}
+
+test "a switch that stays pressed is one visit, unless there's a gap" {
+  expect visits([home(0, 50), home(1, 48)]) == [:unmeasured]
+  expect counts([home(0, 50), home(1, 48)])[1] == (-2, :certain)
+  expect visits([home(0, 50), home(9, 48)]) == [:unmeasured, :unmeasured]
+}
+
+test "impossible samples are refused" {
+  expect readings([away(0, 256)]) fails BadSample.count_out_of_range
+  expect readings([away(1, 0), away(0, 0)]) fails BadSample.time_runs_backward
+}
