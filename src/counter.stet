@@ -69,8 +69,8 @@ pub fn Counter.step(self, from: Int, to: Int, reach: Reach) -> Step {
 }
 
 pub type Nanoseconds = i128 where 0 <= it <= 1 << 64
-type Rate = Int where 0 < it <= 1 << 62
-type Term = i128 where 0 <= it <= 1 << 120
+pub type Rate = Int where 0 < it <= 1 << 62
+pub type Term = i128 where 0 <= it <= 1 << 120
 
 // In t nanoseconds, the motor can turn by at most (rate * t + extra) / divisor ticks.
 pub data SpeedLimit { rate: Rate, extra: Term, divisor: Term } where divisor > 0

@@ -1,0 +1,96 @@
+// Exact fractions of any size.
+import big { Integer, Nat }
+import decimal
+
+// It's always in its lowest terms, so `==` compares values.
+pub type Fraction { numerator: Integer, pub readonly denominator: Nat }
+
+pub Fraction is Shown {
+  fn text(self) -> Text {
+    if @is_whole() { "{@numerator}" } else { "{@numerator}/{@denominator}" }
+  }
+}
+
+fn divided(dividend: Nat, divisor: Nat) -> Nat {
+  division = dividend.div_rem(divisor) else panic("a denominator is never 0")
+  division.quotient
+}
+
+fn reduced(numerator: Integer, denominator: Nat) -> Fraction {
+  common = numerator.magnitude.gcd(denominator)
+  magnitude = divided(numerator.magnitude, common)
+  Fraction {
+    numerator: Integer.from_sign_and_magnitude(numerator.negative, magnitude),
+    denominator: divided(denominator, common),
+  }
+}
+
+pub fn Fraction.new(numerator: i128, denominator: i128 = 1) -> Fraction {
+  require denominator > 0
+
+  reduced(Integer.from_i128(numerator), Integer.from_i128(denominator).magnitude)
+}
+
+// Reads a decimal number, such as -12.5 or 1e-3.
+pub fn Fraction.read(text: Str) -> Fraction? {
+  written = try decimal.split(text)
+  exponent = written.scale()
+  if exponent.abs() > big.max_decimal_digits { return none }
+  digits = Integer.from_sign_and_magnitude(
+    written.is_negative,
+    try Nat.parse_decimal(written.digits()),
+  )
+
+  ten = Nat.from_u64(10)
+  reduced(digits.mul(ten.pow(max(exponent, 0)).to_integer()), ten.pow(max(-exponent, 0)))
+}
+
+pub fn Fraction.sign(self) -> Int { @numerator.sign() }
+
+pub fn Fraction.is_whole(self) -> Bool { @denominator == Nat.from_u64(1) }
+
+pub fn Fraction.mul(self, other: Fraction) -> Fraction {
+  reduced(@numerator.mul(other.numerator), @denominator.mul(other.denominator))
+}
+
+pub fn Fraction.div(self, other: Fraction) -> Fraction {
+  require other.sign() > 0
+
+  reduced(
+    @numerator.mul(other.denominator.to_integer()),
+    @denominator.mul(other.numerator.magnitude),
+  )
+}
+
+// Returns the nearest whole number, or none if that doesn't fit.
+pub fn Fraction.rounded(self) -> i128? {
+  nearest = @numerator.div_rounded(@denominator.to_integer(), :half_up)
+    else panic("a denominator is never 0")
+  nearest.to_i128()
+}
+
+// Returns the fractions' numerators over their least common denominator, and that denominator. It
+// returns none if one of those doesn't fit.
+pub fn over_common_denominator(fractions: [Fraction]) -> (List<i128>, i128)? {
+  var common = Nat.from_u64(1)
+  for fraction in fractions {
+    common = common.mul(divided(fraction.denominator, common.gcd(fraction.denominator)))
+  }
+
+  var numerators = List<i128>()
+  for fraction in fractions {
+    factor = divided(common, fraction.denominator).to_integer()
+    numerators.push(try fraction.numerator.mul(factor).to_i128())
+  }
+
+  (numerators, try common.to_integer().to_i128())
+}
+
+expect Fraction.read("-12.50") == Fraction(-25, 2)
+expect Fraction.read("1.5e3") == Fraction(1500)
+expect Fraction.read("-0") == Fraction(0)
+expect Fraction.read("1/2") is none and Fraction.read("1e999999999") is none
+expect Fraction(2, 3).mul(Fraction(9, 4)).div(Fraction(1, 2)) == Fraction(3)
+expect "{Fraction(-6, 4)} {Fraction(0, 7)}" == "-3/2 0"
+expect Fraction(-5, 2).rounded() == -3
+expect over_common_denominator([Fraction(1, 6), Fraction(-3, 4)]) == ([2, -9], 12)
