@@ -1,0 +1,89 @@
+// Reads the log of raw counts, a line at a time.
+import csv
+import decimal
+import ./fraction { Fraction }
+import ./robot { Mistake }
+import ./tracker { Sample }
+
+// `time` is as the log wrote it, so that the output's rows can be matched with the log's.
+pub data Row { line: Int, time: Text, joint: Text, sample: Sample }
+
+// Where the header put each column that's read. It may have others.
+type Columns { width: Size, time: Size, joint: Size, count: Size, home: Size }
+
+pub type LogReader { lines: csv.LineReader, columns: Columns? = none }
+
+pub fn LogReader.new() -> LogReader { LogReader { lines: csv.line_reader(',') } }
+
+// Times are rounded to a nanosecond, since a logger that keeps them in floats writes such times as
+// 0.30000000000000004.
+fn read_nanoseconds(seconds: Str) -> Int? {
+  if decimal.read(seconds, 9) is some(exact) { return exact }
+  nanoseconds = (try Fraction.read(seconds)).mul(Fraction(1_000_000_000))
+  Int.of(try nanoseconds.rounded())
+}
+
+fn LogReader.mistake(self, message: Str) -> Mistake { Mistake { line: @lines.line, message } }
+
+fn LogReader.find_column(self, name: Str) -> Size {
+  names = @lines.row.map(cell => cell.trim().lower_ascii())
+  if names.count(other => other == name) > 1 { fail @mistake("two columns are named `{name}`") }
+  names.find_where(other => other == name)
+    else fail @mistake("the header has no column named `{name}`")
+}
+
+fn LogReader.read_header(self) -> Columns {
+  Columns {
+    width: @lines.row.size,
+    time: @find_column("time"),
+    joint: @find_column("joint"),
+    count: @find_column("count"),
+    home: @find_column("home"),
+  }
+}
+
+fn LogReader.read_row(self, columns: Columns) -> Row {
+  cells = @lines.row
+  if cells.size != columns.width {
+    fail @mistake("expected {columns.width} cells, as in the header, but found {cells.size}")
+  }
+
+  (time, count) = (cells[columns.time].trim(), cells[columns.count].trim())
+  sample = Sample {
+    nanoseconds: read_nanoseconds(time)
+      else fail @mistake("the time `{time}` isn't a number of seconds within 292 years of 0"),
+    count: count.to_int()
+      else fail @mistake("the count `{count}` isn't a signed 64-bit whole number"),
+    is_home: match cells[columns.home].trim() {
+      "1" => true
+      "0" | "" => false
+      other => fail @mistake("home has to be 0, 1 or empty, and not `{other}`")
+    },
+  }
+
+  Row { line: @lines.line, time, joint: cells[columns.joint].trim(), sample }
+}
+
+fn LogReader.invalid(self, reason: csv.ErrorKind) -> Mistake {
+  Mistake { line: @lines.error_line(), message: "{reason.message()}" }
+}
+
+// Returns none if the line doesn't end a sample's row.
+pub fn LogReader.add_line(edit self, line: [u8]) -> Row? {
+  match @lines.add_line(line) {
+    :row => {}
+    :need_input => return none
+    :invalid(reason) => fail @invalid(reason)
+  }
+
+  if @columns is some(columns) { return @read_row(columns) }
+  @columns = @read_header()
+  none
+}
+
+pub fn LogReader.end(edit self) {
+  if @lines.end() is :invalid(reason) { fail @invalid(reason) }
+  if @columns is none {
+    fail Mistake { line: 1, message: "expected the header `time,joint,count,home`" }
+  }
+}

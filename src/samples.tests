@@ -1,0 +1,45 @@
+fn rows_of(text: Str) -> List<Row> {
+  var reader = LogReader(), rows = List<Row>()
+  for line in text.lines() {
+    if reader.add_line(line) is some(row) { rows.push(row) }
+  }
+
+  reader.end()
+  rows
+}
+
+fn mistake_in(text: Str) -> Text {
+  _ = rows_of(text) catch mistake { return "{mistake.line}: {mistake.message}" }
+  "none"
+}
+
+test "columns are found by name, and others are ignored" {
+  sample = Sample { nanoseconds: 1_500_000_000, count: -7, is_home: true }
+  expect rows_of("Home, note, count, joint, time\n\n1,\"a, b\", -7, wrist, 1.50\n")
+    == [Row { line: 3, time: "1.50", joint: "wrist", sample }]
+}
+
+test "times are read to the nearest nanosecond" {
+  expect read_nanoseconds("0.30000000000000004") == 300_000_000
+  expect read_nanoseconds("0.7999999999999999") == 800_000_000
+  expect read_nanoseconds("1.2e-05") == 12_000
+  expect read_nanoseconds("1799337600.123456789") == 1_799_337_600_123_456_789
+  expect read_nanoseconds("-2") == -2_000_000_000
+  expect read_nanoseconds("1e10") is none
+}
+
+test "a mistake names its line" {
+  for (row, expected) in [
+    ("0,a,1", "2: expected 4 cells, as in the header, but found 3"),
+    ("nan,a,1,0", "2: the time `nan` isn't a number of seconds within 292 years of 0"),
+    ("0,a,1.5,0", "2: the count `1.5` isn't a signed 64-bit whole number"),
+    ("0,a,1,\n1,a,1,yes", "3: home has to be 0, 1 or empty, and not `yes`"),
+    ("0,\"a,1,0\n1,a,1,0", "2: a quote isn't closed"),
+  ] {
+    expect mistake_in("time,joint,count,home\n{row}") == expected
+  }
+
+  expect mistake_in("") == "1: expected the header `time,joint,count,home`"
+  expect mistake_in("time,joint,count") == "1: the header has no column named `home`"
+  expect mistake_in("time,Time,joint,count,home") == "1: two columns are named `time`"
+}
