@@ -36,10 +36,8 @@ pub fn Fraction.read(text: Str) -> Fraction? {
   written = try decimal.split(text)
   exponent = written.scale()
   if exponent.abs() > big.max_decimal_digits { return none }
-  digits = Integer.from_sign_and_magnitude(
-    written.is_negative,
-    try Nat.parse_decimal(written.digits()),
-  )
+  digits =
+    Integer.from_sign_and_magnitude(written.is_negative, try Nat.parse_decimal(written.digits()))
 
   ten = Nat.from_u64(10)
   reduced(digits.mul(ten.pow(max(exponent, 0)).to_integer()), ten.pow(max(-exponent, 0)))

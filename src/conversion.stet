@@ -1,0 +1,38 @@
+// Turns the lines of a log of counts into the rows of a position log.
+import ./drive { CountOverflow }
+import ./positions { Notation }
+import ./robot { Mistake }
+import ./samples { LogReader, Row }
+import ./tracker { BadSample, Joint, Reading, Tracker }
+
+pub type Conversion { log: LogReader, trackers: Map<Text, Tracker>, notation: Notation }
+
+pub fn Conversion.new(joints: Map<Text, Joint>, notation: Notation) -> Conversion {
+  trackers = Map.of(joints.values(), joint => (joint.name, Tracker(joint)))
+  Conversion { log: LogReader(), trackers, notation }
+}
+
+fn track(edit tracker: Tracker, row: Row) -> Reading {
+  tracker.add(row.sample) catch failure {
+    counter = tracker.joint.counter
+    message = match failure {
+      BadSample(:count_out_of_range) =>
+        "the count {row.sample.count} is outside its counter, {counter.low}..{counter.high}"
+      BadSample(:time_runs_backward) => "the time {row.time} is before its last sample's"
+      CountOverflow(_) => "the unwrapped count doesn't fit in 64 bits"
+    }
+
+    fail Mistake { line: row.line, message: "{row.joint}: {message}" }
+  }
+}
+
+// Returns the position log's row, if this line ends a sample's.
+pub fn Conversion.add_line(edit self, line: [u8]) -> Text? {
+  row = try @log.add_line(line)
+  edit tracker = @trackers.get(row.joint)
+    else fail Mistake { line: row.line, message: "the robot has no joint named `{row.joint}`" }
+  reading = track(edit tracker, row)
+  positions.row(row.time, tracker.joint, reading, @notation)
+}
+
+pub fn Conversion.end(edit self) { @log.end() }
