@@ -1,15 +1,18 @@
-// Turns the lines of a log of counts into the rows of a position log.
+// Turns the lines of a log of counts into the rows of a position log, and a report.
 import ./drive { CountOverflow }
 import ./positions { Notation }
+import ./report { JointReport }
 import ./robot { Mistake }
 import ./samples { LogReader, Row }
 import ./tracker { BadSample, Joint, Reading, Tracker }
 
-pub type Conversion { log: LogReader, trackers: Map<Text, Tracker>, notation: Notation }
+type JointState { tracker: Tracker, report: JointReport = JointReport() }
+
+pub type Conversion { log: LogReader, states: Map<Text, JointState>, notation: Notation }
 
 pub fn Conversion.new(joints: Map<Text, Joint>, notation: Notation) -> Conversion {
-  trackers = Map.of(joints.values(), joint => (joint.name, Tracker(joint)))
-  Conversion { log: LogReader(), trackers, notation }
+  states = Map.of(joints.values(), joint => (joint.name, JointState { tracker: Tracker(joint) }))
+  Conversion { log: LogReader(), states, notation }
 }
 
 fn track(edit tracker: Tracker, row: Row) -> Reading {
@@ -29,10 +32,15 @@ fn track(edit tracker: Tracker, row: Row) -> Reading {
 // Returns the position log's row, if this line ends a sample's.
 pub fn Conversion.add_line(edit self, line: [u8]) -> Text? {
   row = try @log.add_line(line)
-  edit tracker = @trackers.get(row.joint)
+  edit state = @states.get(row.joint)
     else fail Mistake { line: row.line, message: "the robot has no joint named `{row.joint}`" }
-  reading = track(edit tracker, row)
-  positions.row(row.time, tracker.joint, reading, @notation)
+  reading = track(edit state.tracker, row)
+  state.report.add(row, reading, state.tracker.joint, @notation)
+  positions.row(row.time, state.tracker.joint, reading, @notation)
 }
 
 pub fn Conversion.end(edit self) { @log.end() }
+
+pub fn Conversion.report(self) -> Text {
+  @states.map((_, state) => state.report.text(state.tracker.joint)).join("")
+}

@@ -10,7 +10,7 @@ import ./robot { Mistake }
 data Options {
   robot: cli.File,  // describes each joint
   log: cli.File,    // a CSV file with the columns time, joint, count and home
-  out: cli.File?,   // save the position log here, and don't print it
+  out: cli.File?,   // save the position log here, and print only the report
   exact: Bool,      // write distances as fractions, and not to six places
 }
 
@@ -48,6 +48,10 @@ fn run(options: Options) {
   }) catch Mistake(mistake) {
     fail mistake_in(options.log, mistake)
   }
+
+  // The report keeps out of the position log's way.
+  report = conversion.report()
+  if options.out is none { io.print_error(report.trim_end()) } else { io.write_stdout(report) }
 }
 
 fn report_error(exit_code: u8, message: Str) -> u8 {

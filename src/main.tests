@@ -42,6 +42,16 @@ const position_log = """
 
   """
 
+const report_text = """
+  arm (1/3 deg a tick): 6 samples, 2 uncertain, 0 unhomed
+    0 s (line 2): home, first visit
+    2 s (line 6): home, lost 2 ticks (0.666667 deg) since 0 s
+    9 s (line 7): ambiguous gap
+    11 s (line 9): home, can't tell what was gained or lost since 2 s
+  lift (-1/50 mm a tick): 2 samples, 0 uncertain, 2 unhomed
+
+  """
+
 fn with_tool(scene: fn()) {
   scenarios.run(main, autostart: false, files: [("robot", description), ("log", counts)], scene)
 }
@@ -50,17 +60,38 @@ fn refusal(exit_code: Int, message: Str) -> CommandResult {
   CommandResult { exit_code, stderr: "unwind: {message}\n" }
 }
 
-test "the position log is printed or saved" with scenarios {
+test "the position log is printed or saved, apart from the report" with scenarios {
   with_tool(() => {
-    expect run_command("robot log") == CommandResult { stdout: position_log }
-    expect run_command("robot log --out out") == CommandResult {}
+    expect run_command("robot log") == CommandResult { stdout: position_log, stderr: report_text }
+    expect run_command("robot log --out out") == CommandResult { stdout: report_text }
     expect read_file("out") == position_log
   })
 }
 
 test "--exact writes fractions" with scenarios {
   with_tool(() => {
-    expect run_command("robot log --exact").stdout.contains("\n1,arm,16,forward,43/3,deg,")
+    exact = run_command("robot log --exact")
+    expect exact.stdout.contains("\n1,arm,16,forward,43/3,deg,")
+    expect exact.stderr.contains("lost 2 ticks (2/3 deg)")
+  })
+}
+
+test "the report has every visit, and the first doubt of each stretch" with scenarios {
+  with_tool(() => {
+    rows = ["0,0,1", "1,5,0", "2,0,1", "3,5,0", "4,1,1", "4,9,0", "9,9,0", "10,1,1", "20,1,1"]
+    write_file("log", "joint,time,count,home\n" + rows.map(row => "lift,{row}\n").join(""))
+    expect run_command("robot log -o out").stdout == """
+      arm (1/3 deg a tick): 0 samples, 0 uncertain, 0 unhomed
+      lift (-1/50 mm a tick): 9 samples, 2 uncertain, 0 unhomed
+        0 s (line 2): home, first visit
+        2 s (line 4): home, no ticks gained or lost since 0 s
+        4 s (line 6): home, gained 1 tick (0.020000 mm) since 2 s
+        4 s (line 7): too fast
+        10 s (line 9): home, can't tell what was gained or lost since 4 s
+        20 s (line 10): ambiguous gap
+        20 s (line 10): home, can't tell what was gained or lost since 10 s
+
+      """
   })
 }
 

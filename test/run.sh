@@ -21,6 +21,7 @@ expect_text() {
 example=$(dirname "$0")/../example
 expect_exit 0 "$PROGRAM" "$example/robot.txt" "$example/counts.csv" --out positions.csv
 expect_text positions.csv '0.5,shoulder,1005,forward,26.000000,deg,certain,'
+expect_text out 'home, lost 3 ticks (0.108000 deg) since 0.0 s'
 
 # The log may be a pipe.
 cat "$example/counts.csv" | expect_exit 0 "$PROGRAM" "$example/robot.txt" /dev/stdin
