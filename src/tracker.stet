@@ -78,18 +78,26 @@ pub fn Tracker.add(edit self, sample: Sample) -> Reading {
     }
   }
 
-  // Nobody is told of a drift that could be a missed wrap.
-  claim if succeeds and result.visit is some(:measured(_)) {
-    old @status == :certain and result.doubt is none
+  // Between visits and gaps, the joint follows the motor through the drive's slack.
+  claim if succeeds and result.doubt is none and result.visit is none {
+    result.pose == @joint.drive.moved(old @pose, i128(result.pose.ticks) - (old @pose).ticks)
   }
 
-  // A joint becomes certain only by a visit, which puts it at home.
-  claim if succeeds and result.status == :certain and result.visit is none {
-    old @status == :certain and result.doubt is none
-  }
-
+  // Every arrival at the switch is a visit, and a visit puts the joint at home.
+  claim if succeeds and sample.is_home and (old @last)?.is_home != true { result.visit is not none }
   claim if succeeds and result.visit is not none {
     sample.is_home and result.pose == @joint.drive.at_home(result.pose.play)
+  }
+
+  // Once trust is lost, only a visit restores it. Nobody is told of a drift that could be a missed
+  // wrap, and every other visit is measured.
+  claim if succeeds {
+    is_trusted = old @status == :certain and result.doubt is none
+    match result.visit {
+      none => (result.status == :certain) == is_trusted
+      some(:measured(_)) => is_trusted
+      some(:unmeasured) => not is_trusted
+    }
   }
 
   step = @step_to(sample)
