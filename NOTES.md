@@ -14,3 +14,16 @@
 5. Slack only holds a joint back. It never moves it against the motor, or further than the motor went.
 6. Ticks are reported as gained or lost only when every step between the two visits home was trusted.
 7. A mistake in my files is refused with its line, and a failed run never spoils my files.
+
+## Other rules
+- A speed limit is rounded up to a whole tick, since a motor that's about to tick needs only part of one. A limit in deg/s or mm/s also lets the motor cross the slack at no cost in time. One in motor_rpm doesn't.
+- The motor is taken not to reverse between two samples.
+- Times are taken as true, to the nearest nanosecond, and have to be within 292 years of 0. A joint's times may repeat but not go back. Different joints' rows may come in any order.
+- Gears don't change the direction. Only `reversed` does.
+- "Gained" means that the counter read higher than it should at home, and "lost" lower, even on a reversed counter.
+- The report lists only the first doubtful step of each uncertain stretch. The position log marks them all.
+- A doubtful step that ends at home is a visit, so its row is certain, and its event is, for example, `ambiguous gap then home`.
+- The log's columns may come in any order and in either case. Other columns, blank lines and spaces around a cell are ignored.
+- The first mistake ends the run, with no report. `--out` then keeps its old contents, but rows that were already printed stay printed. `--out` can't name an input.
+- Nothing is approximated to make it fit. Counts and unwrapped counts have to fit in 64 signed bits, and a joint is refused if its numbers over a common denominator need more than about 18 digits for a tick, the slack or the speed, or 30 for home.
+- Positions in degrees aren't reduced to one turn.
