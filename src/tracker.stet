@@ -28,12 +28,21 @@ pub type Tracker {
   claim @joint.drive.allows(@pose)
   claim if @last is some(last) {
     @joint.counter.has(last.count) and (@status == :certain or not last.is_home)
+  } else {
+    @status == :unhomed and @pose.ticks == 0 and @pose.play == @joint.drive.homing_play()
   }
 
 pub fn Tracker.new(joint: Joint) -> Tracker {
-  claim result.status == :unhomed and result.last is none
+  claim result.status == :unhomed and result.last is none and result.joint == joint
 
   Tracker { joint, pose: Pose { ticks: 0, play: joint.drive.homing_play() } }
+}
+
+// What the counter and the speed limit make of two samples in a row.
+spec fn Joint.step(self, from: Sample, to: Sample) -> Step {
+  require @counter.has(from.count), @counter.has(to.count), from.nanoseconds <= to.nanoseconds
+
+  @counter.step(from.count, to.count, @limit.reach(to.nanoseconds - from.nanoseconds))
 }
 
 fn Tracker.step_to(self, sample: Sample) -> Step {
@@ -55,6 +64,25 @@ pub fn Tracker.add(edit self, sample: Sample) -> Reading {
     @last == sample and @pose == result.pose and @status == result.status and @joint == old @joint
   }
 
+  // A sample is refused only if it's impossible, or the count would outgrow 64 bits.
+  claim succeeds
+    == (@joint.counter.has(sample.count)
+      and if old @last is some(last) {
+        last.nanoseconds <= sample.nanoseconds
+          and Int.min_value()
+            <= (old @pose).ticks + @joint.step(last, sample).move
+            <= Int.max_value()
+      } else {
+        true
+      })
+
+  // Whatever the first count is, the log begins as if at home.
+  claim if succeeds and old @last is none {
+    result.doubt is none
+      and result.pose.ticks == 0
+      and @joint.drive.position(result.pose) == @joint.drive.home
+  }
+
   // Only a doubtful step makes a joint uncertain, and only the home switch makes it certain.
   claim if succeeds {
     result.status
@@ -69,8 +97,7 @@ pub fn Tracker.add(edit self, sample: Sample) -> Reading {
 
   // The count changes by the counter's step, apart from the drift that a visit home reports.
   claim if succeeds and old @last is some(last) {
-    reach = @joint.limit.reach(sample.nanoseconds - last.nanoseconds)
-    step = @joint.counter.step(last.count, sample.count, reach)
+    step = @joint.step(last, sample)
     result.doubt == step.doubt and match result.visit {
       none => result.pose.ticks == (old @pose).ticks + step.move
       some(:measured(drift)) => result.pose.ticks + drift == (old @pose).ticks + step.move
@@ -83,8 +110,25 @@ pub fn Tracker.add(edit self, sample: Sample) -> Reading {
     result.pose == @joint.drive.moved(old @pose, i128(result.pose.ticks) - (old @pose).ticks)
   }
 
-  // Every arrival at the switch is a visit, and a visit puts the joint at home.
-  claim if succeeds and sample.is_home and (old @last)?.is_home != true { result.visit is not none }
+  // A visit corrects the count and leaves the slack as the motor took it up. After a doubtful step,
+  // the slack is assumed to be taken up in the homing direction.
+  claim if succeeds and old @last is some(last) {
+    result.pose.play
+      == if result.doubt is none {
+        @joint.drive.moved(old @pose, @joint.step(last, sample).move).play
+      } else {
+        @joint.drive.homing_play()
+      }
+  }
+
+  // Every arrival at the switch is a visit. A switch that stays pressed isn't another one, unless
+  // the step was doubtful.
+  claim if succeeds {
+    (result.visit is not none)
+      == (sample.is_home and ((old @last)?.is_home != true or result.doubt is not none))
+  }
+
+  // A visit puts the joint at home.
   claim if succeeds and result.visit is not none {
     sample.is_home and result.pose == @joint.drive.at_home(result.pose.play)
   }
