@@ -82,25 +82,47 @@ pub fn SpeedLimit.reach(self, elapsed: Nanoseconds) -> Reach {
   (elapsed * @rate + @extra + @divisor - 1) / @divisor
 }
 
-// Take a motor that kept to its limit, and really went from `start` to `end`. Those are in parts of
-// a tick, so that it can rest between two ticks. It's never called too fast, and if the step is
-// trusted, it's the number of ticks that really passed.
+// A motor that really went from `start` to `end`, and what its counter showed. The places are in
+// steps of which a tick has `fineness`, so that the motor can rest anywhere between two ticks.
+pub spec data Motion { fineness: Int, start: Int, end: Int, from: Int, to: Int, wraps: Int }
+
+pub spec fn Motion.ticks(self, counter: Counter) -> Int { counter.move_with(@from, @to, @wraps) }
+
+// The encoder counted every tick that the motor passed, and no other.
+pub spec fn Motion.is_counted_by(self, counter: Counter) -> Bool {
+  counter.low <= @from <= counter.high
+    and counter.low <= @to <= counter.high
+    and 0 <= @start < @fineness
+    and 0 <= @end - @ticks(counter) * @fineness < @fineness
+}
+
+// The step isn't called too fast, and if it's trusted, it's the ticks that really passed.
+pub spec fn Motion.is_told_by(self, counter: Counter, step: Step) -> Bool {
+  step.doubt == :ambiguous or (step.doubt is none and step.move == @ticks(counter))
+}
+
 pub proof fn trusted_step_is_true(
   counter: Counter,
   limit: SpeedLimit,
   elapsed: Nanoseconds,
-  from: Int,
-  to: Int,
-  wraps: Int,
-  start: Int,
-  end: Int,
+  motion: Motion,
 ) {
-  require counter.has(from), counter.has(to)
-  require is_within(end - start, limit.rate * elapsed + limit.extra)
-  require 0 <= start < limit.divisor
-  require 0 <= end - counter.move_with(from, to, wraps) * limit.divisor < limit.divisor
+  require motion.is_counted_by(counter)
+  require is_within(
+    (motion.end - motion.start) * limit.divisor,
+    (limit.rate * elapsed + limit.extra) * motion.fineness,
+  )
 
-  claim counter.step(from, to, limit.reach(elapsed)).doubt != :too_fast
-  claim counter.step(from, to, limit.reach(elapsed)).doubt == :ambiguous
-    or counter.step(from, to, limit.reach(elapsed)).move == counter.move_with(from, to, wraps)
+  claim motion.is_told_by(counter, counter.step(motion.from, motion.to, limit.reach(elapsed)))
+
+  // The motor went no further than the reach, so it passed no more ticks than that.
+  spec reach = limit.reach(elapsed)
+  spec distance = motion.end - motion.start
+  proof mul_monotonic(limit.rate * elapsed + limit.extra, reach * limit.divisor, motion.fineness)
+  proof scaling_keeps_order(distance, reach * motion.fineness, limit.divisor)
+  proof scaling_keeps_order(distance, -reach * motion.fineness, limit.divisor)
+  prove is_within(distance, reach * motion.fineness)
+  proof scaling_keeps_order(motion.ticks(counter), reach, motion.fineness)
+  proof scaling_keeps_order(motion.ticks(counter), -reach, motion.fineness)
+  prove is_within(motion.ticks(counter), reach)
 }

@@ -98,3 +98,34 @@ pub proof fn equal_counts_give_equal_positions(drive: Drive, first: Pose, second
 
   claim drive.position(first) == drive.position(second)
 }
+
+// The claims above take the position, the sides of the slack and the homing play as given. These
+// two say what they mean. First, a joint that's driven one way has its slack taken up that way.
+pub proof fn slack_follows_the_joint(drive: Drive, pose: Pose, move: Move) {
+  require drive.allows(pose), Int.min_value() <= pose.ticks + move <= Int.max_value()
+
+  spec after = drive.moved(pose, move)
+  claim (drive.slack_at(after) == :absent) == (drive.slack == 0)
+  claim if drive.slack > 0 and drive.position(after) > drive.position(pose) {
+    drive.slack_at(after) == :forward
+  }
+
+  claim if drive.slack > 0 and drive.position(after) < drive.position(pose) {
+    drive.slack_at(after) == :backward
+  }
+}
+
+// Second, each tick of the count is one tick from home. A joint that has turned against its homing
+// direction lags by the whole slack.
+pub proof fn position_is_ticks_from_home(drive: Drive, pose: Pose) {
+  require drive.allows(pose)
+
+  spec lag = drive.home + pose.ticks * drive.tick - drive.position(pose)
+  claim match (drive.slack_at(pose), drive.homing) {
+    (:absent, _) | (:forward, :forward) | (:backward, :backward) => lag == 0
+    (:forward, :backward) => lag == drive.slack
+    (:backward, :forward) => lag == -drive.slack
+    (:loose, :backward) => 0 < lag < drive.slack
+    (:loose, :forward) => -drive.slack < lag < 0
+  }
+}
