@@ -1,9 +1,13 @@
 // Exact fractions of any size.
 import big { Integer, Nat }
 import decimal
+import ./ratio { Ratio, ratio }
 
 // It's always in its lowest terms, so `==` compares values.
 pub type Fraction { numerator: Integer, pub readonly denominator: Nat }
+  claim @denominator.value() > 0
+
+pub spec fn Fraction.value(self) -> Ratio { ratio(@numerator.value(), @denominator.value()) }
 
 pub Fraction is Shown {
   fn text(self) -> Text {
@@ -11,12 +15,20 @@ pub Fraction is Shown {
   }
 }
 
+// The library's gcd isn't proved, so this checks that nothing is left over.
 fn divided(dividend: Nat, divisor: Nat) -> Nat {
+  claim divisor.value() > 0 and result.value() * divisor.value() == dividend.value()
+
   division = dividend.div_rem(divisor) else panic("a denominator is never 0")
+  if not division.remainder.is_zero() { panic("a common divisor leaves no remainder") }
   division.quotient
 }
 
 fn reduced(numerator: Integer, denominator: Nat) -> Fraction {
+  proved require denominator.value() > 0
+
+  claim result.value().equals(ratio(numerator.value(), denominator.value()))
+
   common = numerator.magnitude.gcd(denominator)
   magnitude = divided(numerator.magnitude, common)
   Fraction {
@@ -27,6 +39,8 @@ fn reduced(numerator: Integer, denominator: Nat) -> Fraction {
 
 pub fn Fraction.new(numerator: i128, denominator: i128 = 1) -> Fraction {
   require denominator > 0
+
+  claim result.value().equals(ratio(numerator, denominator))
 
   reduced(Integer.from_i128(numerator), Integer.from_i128(denominator).magnitude)
 }
@@ -43,16 +57,24 @@ pub fn Fraction.read(text: Str) -> Fraction? {
   reduced(digits.mul(ten.pow(max(exponent, 0)).to_integer()), ten.pow(max(-exponent, 0)))
 }
 
-pub fn Fraction.sign(self) -> Int { @numerator.sign() }
+pub fn Fraction.sign(self) -> Int {
+  claim result == @value().top.sign()
+
+  @numerator.sign()
+}
 
 pub fn Fraction.is_whole(self) -> Bool { @denominator == Nat.from_u64(1) }
 
 pub fn Fraction.mul(self, other: Fraction) -> Fraction {
+  claim result.value().equals(@value().times(other.value()))
+
   reduced(@numerator.mul(other.numerator), @denominator.mul(other.denominator))
 }
 
 pub fn Fraction.div(self, other: Fraction) -> Fraction {
   require other.sign() > 0
+
+  claim result.value().equals(@value().over(other.value()))
 
   reduced(
     @numerator.mul(other.denominator.to_integer()),
@@ -62,6 +84,10 @@ pub fn Fraction.div(self, other: Fraction) -> Fraction {
 
 // Returns the nearest whole number, or none if that doesn't fit.
 pub fn Fraction.rounded(self) -> i128? {
+  claim if result is some(whole) {
+    -@value().bottom <= 2 * (whole * @value().bottom - @value().top) <= @value().bottom
+  }
+
   nearest = @numerator.div_rounded(@denominator.to_integer(), :half_up)
     else panic("a denominator is never 0")
   nearest.to_i128()
@@ -70,13 +96,25 @@ pub fn Fraction.rounded(self) -> i128? {
 // Returns the fractions' numerators over their least common denominator, and that denominator. It
 // returns none if one of those doesn't fit.
 pub fn over_common_denominator(fractions: [Fraction]) -> (List<i128>, i128)? {
+  claim if result is some((tops, bottom)) {
+    tops.size == fractions.size
+      and every i in 0..tops.size { ratio(tops[i], bottom).equals(fractions[i].value()) }
+  }
+
   var common = Nat.from_u64(1)
   for fraction in fractions {
+    invariant common.value() > 0
+
     common = common.mul(divided(fraction.denominator, common.gcd(fraction.denominator)))
   }
 
   var numerators = List<i128>()
-  for fraction in fractions {
+  for at, fraction in fractions {
+    invariant numerators.size == at
+    invariant every i in 0..at {
+      ratio(numerators[i], common.value()).equals(fractions[i].value())
+    }
+
     factor = divided(common, fraction.denominator).to_integer()
     numerators.push(try fraction.numerator.mul(factor).to_i128())
   }
