@@ -2,6 +2,7 @@
 import ./counter { Counter, Rate, SpeedLimit, Term }
 import ./drive { Direction, Drive, HomeParts, PartsPerUnit, SlackParts, TickParts }
 import ./fraction { Fraction, over_common_denominator }
+import ./ratio { Ratio, ratio }
 import ./tracker { Joint, Unit }
 
 // A speed at the joint is in its unit each second.
@@ -21,9 +22,58 @@ pub data Design {
   homing: Direction,
 }
 
-fn Design.tick(self) -> Fraction { @travel_per_turn.div(@ticks_per_turn) }
+// How far the joint moves for each tick.
+spec fn Design.true_tick(self) -> Ratio { @travel_per_turn.value().over(@ticks_per_turn.value()) }
+
+spec fn Design.true_slack(self) -> Ratio {
+  match @slack {
+    :at_joint(distance) => distance.value()
+    :ticks(ticks) => ticks.value().times(@true_tick())
+  }
+}
+
+spec fn Design.count_sign(self) -> Int {
+  if @is_reversed { -1 } else { 1 }
+}
+
+spec fn Design.true_ticks_per_second(self) -> Ratio {
+  match @top_speed {
+    :at_joint(speed) => speed.value().over(@true_tick())
+    :motor_rpm(rpm) => rpm.value().times(@ticks_per_turn.value()).over(ratio(60, 1))
+  }
+}
+
+// The ticks that the motor may turn in no time.
+spec fn Design.true_free_ticks(self) -> Ratio {
+  match @top_speed {
+    :at_joint(_) => @true_slack().over(@true_tick())
+    :motor_rpm(_) => ratio(0, 1)
+  }
+}
+
+// The drive has the design's numbers, with nothing rounded.
+spec fn Design.has_drive(self, drive: Drive) -> Bool {
+  ratio(drive.tick, drive.parts_per_unit).equals(@true_tick().times(ratio(@count_sign(), 1)))
+    and ratio(drive.slack, drive.parts_per_unit).equals(@true_slack())
+    and ratio(drive.home, drive.parts_per_unit).equals(@home.value())
+    and drive.homing == @homing
+}
+
+// The limit is the design's top speed, and is neither looser nor tighter.
+spec fn Design.has_limit(self, limit: SpeedLimit) -> Bool {
+  ratio(limit.rate, limit.divisor).equals(@true_ticks_per_second().over(ratio(1_000_000_000, 1)))
+    and ratio(limit.extra, limit.divisor).equals(@true_free_ticks())
+}
+
+fn Design.tick(self) -> Fraction {
+  claim result.value().equals(@true_tick())
+
+  @travel_per_turn.div(@ticks_per_turn)
+}
 
 fn Design.slack_at_joint(self) -> Fraction {
+  claim result.value().equals(@true_slack())
+
   match @slack {
     :at_joint(distance) => distance
     :ticks(ticks) => ticks.mul(@tick())
@@ -31,6 +81,8 @@ fn Design.slack_at_joint(self) -> Fraction {
 }
 
 fn Design.drive(self) -> Drive? {
+  claim if result is some(drive) { @has_drive(drive) }
+
   signed_tick = @tick().mul(Fraction(if @is_reversed { -1 } else { 1 }))
   (parts, per_unit) = try over_common_denominator([signed_tick, @slack_at_joint(), @home])
   Drive {
@@ -42,15 +94,32 @@ fn Design.drive(self) -> Drive? {
   }
 }
 
-fn Design.speed_limit(self) -> SpeedLimit? {
-  // A limit on the joint doesn't hold the motor back while it crosses the slack.
-  (ticks_per_second, extra_ticks) = match @top_speed {
-    :at_joint(speed) => (speed.div(@tick()), @slack_at_joint().div(@tick()))
-    :motor_rpm(rpm) => (rpm.mul(@ticks_per_turn).div(Fraction(60)), Fraction(0))
-  }
+fn Design.ticks_per_second(self) -> Fraction {
+  claim result.value().equals(@true_ticks_per_second())
 
-  ticks_per_nanosecond = ticks_per_second.div(Fraction(1_000_000_000))
-  (terms, divisor) = try over_common_denominator([ticks_per_nanosecond, extra_ticks])
+  // This lets `same_quotient` apply, with the speed standing for itself.
+  prove if @top_speed is :at_joint(speed) { speed.value().equals(speed.value()) }
+  match @top_speed {
+    :at_joint(speed) => speed.div(@tick())
+    :motor_rpm(rpm) => rpm.mul(@ticks_per_turn).div(Fraction(60))
+  }
+}
+
+// A limit on the joint doesn't hold the motor back while it crosses the slack.
+fn Design.free_ticks(self) -> Fraction {
+  claim result.value().equals(@true_free_ticks())
+
+  match @top_speed {
+    :at_joint(_) => @slack_at_joint().div(@tick())
+    :motor_rpm(_) => Fraction(0)
+  }
+}
+
+fn Design.speed_limit(self) -> SpeedLimit? {
+  claim if result is some(limit) { @has_limit(limit) }
+
+  ticks_per_nanosecond = @ticks_per_second().div(Fraction(1_000_000_000))
+  (terms, divisor) = try over_common_denominator([ticks_per_nanosecond, @free_ticks()])
   SpeedLimit {
     rate: try Rate.of(terms[0]),
     extra: try Term.of(terms[1]),
@@ -60,6 +129,12 @@ fn Design.speed_limit(self) -> SpeedLimit? {
 
 // Returns none if the numbers have too many digits to be worked with exactly.
 pub fn Design.joint(self) -> Joint? {
+  claim if result is some(joint) {
+    @has_drive(joint.drive)
+      and @has_limit(joint.limit)
+      and (joint.name == @name and joint.unit == @unit and joint.counter == @counter)
+  }
+
   Joint {
     name: @name,
     unit: @unit,
