@@ -9,21 +9,53 @@ import ./tracker { Joint, Unit }
 pub type TopSpeed = at_joint(Fraction) | motor_rpm(Fraction)
 pub type SlackSize = at_joint(Fraction) | ticks(Fraction)
 
+// Two gears or pulleys, by their teeth or diameters.
+pub data Pair { driving: Fraction, driven: Fraction }
+
+// What the drive's last shaft does.
+pub type Output =
+  | rotary
+  | screw(pitch: Fraction, starts: Fraction)
+  | linear_belt(teeth: Fraction, pitch: Fraction)
+
+pub fn Output.unit(self) -> Unit {
+  if self is :rotary { :deg } else { :mm }
+}
+
 pub data Design {
   name: Text,
-  unit: Unit,
   counter: Counter,
   is_reversed: Bool,
   ticks_per_turn: Fraction,
-  travel_per_turn: Fraction,  // how far the joint moves for each turn of the motor
+  pairs: List<Pair>,  // from the motor outward
+  output: Output,
   top_speed: TopSpeed,
   slack: SlackSize,
   home: Fraction,
   homing: Direction,
 }
 
+// How many times the last shaft turns for each turn of the motor.
+spec fn true_turns(pairs: [Pair]) -> Ratio {
+  last = pairs.last() else return ratio(1, 1)
+  true_turns(pairs[..pairs.size - 1]).times(last.driving.value().over(last.driven.value()))
+}
+
+// How far the joint moves for each turn of the last shaft.
+spec fn Output.true_travel(self) -> Ratio {
+  match self {
+    :rotary => ratio(360, 1)
+    :screw(pitch, starts) => pitch.value().times(starts.value())
+    :linear_belt(teeth, pitch) => teeth.value().times(pitch.value())
+  }
+}
+
+spec fn Design.true_travel_per_turn(self) -> Ratio {
+  true_turns(@pairs).times(@output.true_travel())
+}
+
 // How far the joint moves for each tick.
-spec fn Design.true_tick(self) -> Ratio { @travel_per_turn.value().over(@ticks_per_turn.value()) }
+spec fn Design.true_tick(self) -> Ratio { @true_travel_per_turn().over(@ticks_per_turn.value()) }
 
 spec fn Design.true_slack(self) -> Ratio {
   match @slack {
@@ -65,10 +97,34 @@ spec fn Design.has_limit(self, limit: SpeedLimit) -> Bool {
     and ratio(limit.extra, limit.divisor).equals(@true_free_ticks())
 }
 
+fn Output.travel(self) -> Fraction {
+  claim result.value().equals(@true_travel())
+
+  match self {
+    :rotary => Fraction(360)
+    :screw(pitch, starts) => pitch.mul(starts)
+    :linear_belt(teeth, pitch) => teeth.mul(pitch)
+  }
+}
+
+// Returns how far the joint moves for each turn of the motor.
+pub fn Design.travel_per_turn(self) -> Fraction {
+  claim result.value().equals(@true_travel_per_turn())
+
+  var turns = Fraction(1)
+  for at, pair in @pairs {
+    invariant turns.value().equals(true_turns(@pairs[..at]))
+
+    turns = turns.mul(pair.driving.div(pair.driven))
+  }
+
+  turns.mul(@output.travel())
+}
+
 fn Design.tick(self) -> Fraction {
   claim result.value().equals(@true_tick())
 
-  @travel_per_turn.div(@ticks_per_turn)
+  @travel_per_turn().div(@ticks_per_turn)
 }
 
 fn Design.slack_at_joint(self) -> Fraction {
@@ -97,8 +153,6 @@ fn Design.drive(self) -> Drive? {
 fn Design.ticks_per_second(self) -> Fraction {
   claim result.value().equals(@true_ticks_per_second())
 
-  // This lets `same_quotient` apply, with the speed standing for itself.
-  prove if @top_speed is :at_joint(speed) { speed.value().equals(speed.value()) }
   match @top_speed {
     :at_joint(speed) => speed.div(@tick())
     :motor_rpm(rpm) => rpm.mul(@ticks_per_turn).div(Fraction(60))
@@ -132,12 +186,14 @@ pub fn Design.joint(self) -> Joint? {
   claim if result is some(joint) {
     @has_drive(joint.drive)
       and @has_limit(joint.limit)
-      and (joint.name == @name and joint.unit == @unit and joint.counter == @counter)
+      and (joint.unit == :deg) == (@output is :rotary)
+      and joint.name == @name
+      and joint.counter == @counter
   }
 
   Joint {
     name: @name,
-    unit: @unit,
+    unit: @output.unit(),
     counter: @counter,
     limit: try @speed_limit(),
     drive: try @drive(),

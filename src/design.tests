@@ -2,11 +2,11 @@
 fn elbow() -> Design {
   Design {
     name: "elbow",
-    unit: :deg,
     counter: Counter { low: 0, high: 65535 },
     is_reversed: false,
     ticks_per_turn: Fraction(1000),
-    travel_per_turn: Fraction(72),
+    pairs: [Pair { driving: Fraction(12), driven: Fraction(60) }],
+    output: :rotary,
     top_speed: :at_joint(Fraction(90)),
     slack: :at_joint(Fraction(1, 4)),
     home: Fraction(-10),

@@ -7,7 +7,12 @@ import ./ratio { Ratio, ratio }
 pub type Fraction { numerator: Integer, pub readonly denominator: Nat }
   claim @denominator.value() > 0
 
-pub spec fn Fraction.value(self) -> Ratio { ratio(@numerator.value(), @denominator.value()) }
+pub spec fn Fraction.value(self) -> Ratio {
+  // This lets the lemmas about ratios apply where a fraction stands for itself.
+  claim result.equals(result)
+
+  ratio(@numerator.value(), @denominator.value())
+}
 
 pub Fraction is Shown {
   fn text(self) -> Text {

@@ -1,6 +1,6 @@
 // Reads the file that describes a robot's joints.
 import ./counter { Counter }
-import ./design { Design, SlackSize, TopSpeed }
+import ./design { Design, Output, Pair, SlackSize, TopSpeed }
 import ./drive { Direction }
 import ./fraction { Fraction }
 import ./tracker { Joint, Unit }
@@ -73,24 +73,23 @@ fn Line.counter(self) -> (Counter, Bool) {
   (Counter { low, high }, is_reversed)
 }
 
-// Returns what the stage puts out for each turn that goes in, which is in turns or in millimeters.
-fn Line.stage(self) -> (Fraction, Unit) {
+fn Line.pair(self) -> Pair {
+  [ratio] = @words else fail @malformed()
+  (driving, some(driven)) = ratio.cut(':') else fail @malformed()
+
+  // Pulleys may be given by their diameters, but gears only by their teeth.
+  if @keyword == :gear {
+    Pair { driving: @whole(driving), driven: @whole(driven) }
+  } else {
+    Pair { driving: @positive(driving), driven: @positive(driven) }
+  }
+}
+
+fn Line.output(self) -> Output {
   match (@keyword, @words) {
-    (:gear | :belt, [ratio]) => {
-      (driving, some(driven)) = ratio.cut(':') else fail @malformed()
-
-      // Pulleys may be given by their diameters, but gears only by their teeth.
-      size = if @keyword == :gear {
-        @whole(driving).div(@whole(driven))
-      } else {
-        @positive(driving).div(@positive(driven))
-      }
-
-      (size, :deg)
-    }
-    (:screw, [pitch, "mm"]) => (@positive(pitch), :mm)
-    (:screw, [pitch, "mm", starts, "starts"]) => (@positive(pitch).mul(@whole(starts)), :mm)
-    (:linear_belt, [teeth, "teeth", pitch, "mm"]) => (@whole(teeth).mul(@positive(pitch)), :mm)
+    (:screw, [pitch, "mm"]) => :screw(@positive(pitch), Fraction(1))
+    (:screw, [pitch, "mm", starts, "starts"]) => :screw(@positive(pitch), @whole(starts))
+    (:linear_belt, [teeth, "teeth", pitch, "mm"]) => :linear_belt(@whole(teeth), @positive(pitch))
     else => fail @malformed()
   }
 }
@@ -134,24 +133,23 @@ fn Section.required(self, keyword: Keyword) -> Line {
   @find(keyword) else fail @heading.mistake("this joint needs a line `{keyword.form}`")
 }
 
-// Returns how far the joint moves for each turn of the motor.
-fn Section.travel_per_turn(self) -> (Fraction, Unit) {
-  var travel = Fraction(1), unit = Unit.deg
+fn Section.stages(self) -> (List<Pair>, Output) {
+  var pairs = List<Pair>(), output = Output.rotary
   for line in @lines.filter(line => line.keyword.is_stage) {
-    if unit == :mm {
+    if output is not :rotary {
       fail line.mistake("no stage can follow a screw or a linear belt")
     }
 
-    (factor, stage_unit) = line.stage()
-    (travel, unit) = (travel.mul(factor), stage_unit)
+    if line.keyword is :gear | :belt { pairs.push(line.pair()) } else { output = line.output() }
   }
 
-  (if unit == :deg { travel.mul(Fraction(360)) } else { travel }, unit)
+  (pairs, output)
 }
 
 fn Section.design(self) -> Design {
   [name] = @heading.words else fail @heading.malformed()
-  (travel_per_turn, unit) = @travel_per_turn()
+  (pairs, output) = @stages()
+  unit = output.unit()
   (counter, is_reversed) = @required(:counter).counter()
   (home, homing) = if @find(:home) is some(line) {
     line.home(unit)
@@ -161,11 +159,11 @@ fn Section.design(self) -> Design {
 
   Design {
     name,
-    unit,
     counter,
     is_reversed,
     ticks_per_turn: @required(:encoder).ticks_per_turn(),
-    travel_per_turn,
+    pairs,
+    output,
     top_speed: @required(:top_speed).top_speed(unit),
     slack: if @find(:slack) is some(line) { line.slack(unit) } else { :ticks(Fraction(0)) },
     home,

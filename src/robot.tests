@@ -5,7 +5,7 @@ fn design_of(settings: Str) -> Design { read_sections(start + settings)[0].desig
 
 fn travel_of(stages: Str) -> Text {
   design = design_of("top_speed 60 motor_rpm\n{stages}")
-  "{design.travel_per_turn} {design.unit.name}"
+  "{design.travel_per_turn()} {design.output.unit().name}"
 }
 
 fn mistake_in(text: Str) -> Text {
@@ -26,11 +26,11 @@ test "every setting is read, in any order, among comments" {
     + "top_speed 20 mm/s\r\nscrew 2 mm\r\ncounter -128..127 reversed\r\nencoder 48 ticks/turn"
   expect read_sections(text)[0].design() == Design {
     name: "z",
-    unit: :mm,
     counter: Counter { low: -128, high: 127 },
     is_reversed: true,
     ticks_per_turn: Fraction(48),
-    travel_per_turn: Fraction(2),
+    pairs: [],
+    output: :screw(Fraction(2), Fraction(1)),
     top_speed: :at_joint(Fraction(20)),
     slack: :at_joint(Fraction(1, 10)),
     home: Fraction(-3, 2),
