@@ -1,9 +1,11 @@
 // A joint in its builder's terms, and the exact whole numbers that the tracker needs from those.
-import ./counter { Counter, Rate, SpeedLimit, Term }
+import ./counter { Counter, Motion, Nanoseconds, Rate, SpeedLimit, Term }
 import ./drive { Direction, Drive, HomeParts, PartsPerUnit, SlackParts, TickParts }
 import ./fraction { Fraction, over_common_denominator }
 import ./ratio { Ratio, ratio }
 import ./tracker { Joint, Unit }
+
+part proofs/top_speed
 
 // A speed at the joint is in its unit each second.
 pub type TopSpeed = at_joint(Fraction) | motor_rpm(Fraction)
@@ -197,5 +199,33 @@ pub fn Design.joint(self) -> Joint? {
     counter: @counter,
     limit: try @speed_limit(),
     drive: try @drive(),
+  }
+}
+
+// A motion that the top speed allows, in the builder's terms. The joint may stand still while the
+// motor crosses the slack.
+spec fn Design.allows(self, motion: Motion, elapsed: Nanoseconds) -> Bool {
+  ticks = ratio((motion.end - motion.start).abs(), motion.fineness)
+  turns = ticks.over(@ticks_per_turn.value())
+  seconds = ratio(elapsed, 1_000_000_000)
+  match @top_speed {
+    :at_joint(speed) => turns.times(@true_travel_per_turn())
+      .is_at_most(speed.value().times(seconds).plus(@true_slack()))
+    :motor_rpm(rpm) => turns.is_at_most(rpm.value().times(seconds.over(ratio(60, 1))))
+  }
+}
+
+// If a joint kept to the top speed that its builder gave, no step is too fast or falsely trusted.
+pub proof fn top_speed_keeps_counts_true(design: Design, elapsed: Nanoseconds, motion: Motion) {
+  require motion.is_counted_by(design.counter), design.allows(motion, elapsed)
+
+  claim if design.joint() returns some(joint) {
+    step = joint.counter.step(motion.from, motion.to, joint.limit.reach(elapsed))
+    motion.is_told_by(design.counter, step)
+  }
+
+  if design.joint() returns some(joint) {
+    allowed_motion_is_within_limit(design, joint.limit, elapsed, motion)
+    counter.trusted_step_is_true(design.counter, joint.limit, elapsed, motion)
   }
 }

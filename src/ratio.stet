@@ -12,6 +12,14 @@ pub spec fn Ratio.over(self, other: Ratio) -> Ratio {
   ratio(@top * other.bottom, @bottom * other.top)
 }
 
+pub spec fn Ratio.plus(self, other: Ratio) -> Ratio {
+  ratio(@top * other.bottom + other.top * @bottom, @bottom * other.bottom)
+}
+
+pub spec fn Ratio.is_at_most(self, other: Ratio) -> Bool {
+  @bottom > 0 and other.bottom > 0 and @top * other.bottom <= other.top * @bottom
+}
+
 // Both are numbers, and they're the same one.
 pub spec fn Ratio.equals(self, other: Ratio) -> Bool {
   @bottom > 0 and other.bottom > 0 and @top * other.bottom == other.top * @bottom
