@@ -1,105 +1,8 @@
 // These tests go from the text of both files to the text of the results. The model and the
 // simulated robot share no code with the program.
-import ./robot
+import ./builds { Build, Few, Mechanism, Small, convert }
 
-type Few = Int where 1 <= it <= 4
-type Small = Int where 0 <= it <= 12
-
-// The motor's turn is 360 degrees, or 360 mm on a screw. The top speed is in turns a second, and
-// the slack and home are in eighths of a turn, so they seldom come to whole ticks.
-data Build {
-  ticks_per_turn: Few,
-  driving: Few,
-  driven: Few,
-  has_screw: Bool,
-  low: Small,
-  extra_size: Small,
-  is_reversed: Bool,
-  speed: Few,
-  slack: Small,
-  home: Small,
-  homes_forward: Bool,
-}
-
-fn Build.first_count(self) -> Int { @low - 6 }
-fn Build.counter_size(self) -> Int { 4 + 3 * @extra_size }
-
-fn Build.unit(self) -> Str {
-  if @has_screw { "mm" } else { "deg" }
-}
-
-// The tests measure in grains, of which there are this many in an eighth of a turn.
-fn Build.eighth(self) -> Int { @ticks_per_turn * @driven }
-fn Build.tick(self) -> Int { 8 * @driving }
-
-fn Build.count_sign(self) -> Int {
-  if @is_reversed { -1 } else { 1 }
-}
-
-fn Build.slack_grains(self) -> Int { @slack * @eighth() }
-
-fn Build.position_text(self, grains_from_home: Int) -> Text {
-  numerator = 45 * (grains_from_home + @home * @eighth())
-  common = numerator.abs().gcd(@eighth())
-  if common == @eighth() {
-    "{numerator / common}"
-  } else {
-    "{numerator / common}/{@eighth() / common}"
-  }
-}
-
-fn Build.description(self) -> Text {
-  """
-    joint j
-    encoder {@ticks_per_turn} ticks/turn
-    counter {@first_count()}..{@first_count() + @counter_size() - 1} {if @is_reversed { "reversed" } else { "" }}
-    gear {@driving}:{@driven}
-    {if @has_screw { "screw 180 mm 2 starts" } else { "" }}
-    top_speed {360 * @speed} {@unit()}/s
-    slack {45 * @slack} {@unit()}
-    home {45 * @home} {@unit()} moving {if @homes_forward { "forward" } else { "backward" }}
-    """
-}
-
-// A sample, whose time is in eighths of a second.
-fn Build.log_line(self, time: Int, total_count: Int, is_home: Bool) -> Text {
-  count = @first_count() + total_count.floor_mod(@counter_size())
-  "{time * 125}e-3,j,{count},{if is_home { 1 } else { 0 }}"
-}
-
-// Returns the position log's rows, and the report.
-fn convert(description: Str, lines: [Text]) -> (List<Text>, Text) {
-  var conversion = Conversion(robot.read_joints(description), :exact), rows = List<Text>()
-  _ = conversion.add_line("time,joint,count,home")
-  for line in lines {
-    if conversion.add_line(line) is some(row) { rows.push(row) }
-  }
-
-  conversion.end()
-  (rows, conversion.report())
-}
-
-// The motor pushes the joint from behind, or pulls it from the far side of the slack. Both are in
-// grains from home.
-type Mechanism { slack: Int, motor: Int, joint: Int }
-
-fn Mechanism.turn(edit self, grains: Int) {
-  @motor += grains
-  if @joint < @motor { @joint = @motor }
-  if @joint > @motor + @slack { @joint = @motor + @slack }
-}
-
-fn Mechanism.side(self) -> Str {
-  if @slack == 0 { return "" }
-  if @joint == @motor { return "forward" }
-  if @joint == @motor + @slack { "backward" } else { "loose" }
-}
-
-fn Build.homed_mechanism(self) -> Mechanism {
-  slack = @slack_grains()
-  Mechanism { slack, motor: if @homes_forward { 0 } else { -slack }, joint: 0 }
-}
-
+// `wait` is in eighths of a second.
 data Entry { wait: Small, change: Small, is_home: Bool }
 
 test "any log gives the rows that a plain model does" (build: Build, entries: List<Entry>) {
@@ -113,10 +16,11 @@ test "any log gives the rows that a plain model does" (build: Build, entries: Li
     var events = List<Text>()
     if index > 0 {
       // A motor that's about to tick gets its first tick for next to nothing.
-      allowed = build.speed * entry.wait * build.eighth() + homed.slack
+      free = if build.limits_motor { 0 } else { homed.slack }
+      allowed_in_eighths = build.grains_per_second() * entry.wait + 8 * free
       moves = List
         .filled_by(201, wraps => next_count - count + (wraps - 100) * size)
-        .filter(move => (move.abs() - 1) * build.tick() < allowed)
+        .filter(move => 8 * (move.abs() - 1) * build.tick() < allowed_in_eighths)
       if moves is [only] {
         mechanism.turn(only * tick)
       } else {
@@ -139,14 +43,15 @@ test "any log gives the rows that a plain model does" (build: Build, entries: Li
       status = "certain"
     }
 
-    (time, count, was_home) = (time + entry.wait, next_count, entry.is_home)
-    lines.push(build.log_line(time, count, entry.is_home))
+    (time, count, was_home) = (time + 125 * entry.wait, next_count, entry.is_home)
+    lines.push(build.log_line("j", time, count, entry.is_home))
     ticks = (mechanism.motor - homed.motor) / tick
-    place = "{ticks},{mechanism.side()},{build.position_text(mechanism.joint)},{build.unit()}"
-    expected.push("{time * 125}e-3,j,{place},{status},{events.join(" then ")}\n")
+    position = build.fraction_text(build.home_grains() + mechanism.joint)
+    place = "{ticks},{mechanism.side()},{position},{build.unit()}"
+    expected.push("{time}e-3,j,{place},{status},{events.join(" then ")}\n")
   }
 
-  expect convert(build.description(), lines).0 == expected
+  expect convert(build.description("j"), lines).0 == expected
 }
 
 // A robot that keeps to its top speed, and whose encoder may miss ticks or add them.
@@ -164,11 +69,12 @@ fn Rig.move(edit self, ticks: Int, miscount: Int = 0, is_home: Bool = false) {
   forward_ticks = if @build.homes_forward { -ticks } else { ticks }
   before = @mechanism.joint
   @mechanism.turn(forward_ticks * @build.tick())
-  distance = (@mechanism.joint - before).abs() + miscount.abs() * @build.tick()
-  @time += distance.ceil_div(@build.speed * @build.eighth())
+  travel = if @build.limits_motor { ticks * @build.tick() } else { @mechanism.joint - before }
+  distance = travel.abs() + miscount.abs() * @build.tick()
+  @time += (1000 * distance).ceil_div(@build.grains_per_second())
   @count += forward_ticks * @build.count_sign() + miscount
-  @lines.push(@build.log_line(@time, @count, is_home))
-  @true_positions.push(@build.position_text(@mechanism.joint))
+  @lines.push(@build.log_line("j", @time, @count, is_home))
+  @true_positions.push(@build.fraction_text(@build.home_grains() + @mechanism.joint))
 }
 
 // Goes out from home, wanders, and comes back in the homing direction.
@@ -200,7 +106,7 @@ test "a position that's marked certain is where the robot really was" (
 ) {
   var rig = build.rig()
   for trip in trips { rig.round_trip(trip, 0) }
-  (rows, report) = convert(build.description(), rig.lines)
+  (rows, report) = convert(build.description("j"), rig.lines)
   for index, row in rows {
     cells = row.split(',').list()
     expect cells[6] == "uncertain" or cells[4] == rig.true_positions[index]
@@ -216,11 +122,16 @@ test "the ticks that an encoder really gained or lost are reported" (
   ticks: Few,
   is_gain: Bool,
 ) {
-  // This counter is large enough, and the joint slow enough, for no step to be ambiguous.
-  build = Build { ..small_build, extra_size: 12, speed: 1, slack: small_build.slack / 4 }
+  // This counter is large enough, and the slack small enough, for no step to be ambiguous.
+  build = Build {
+    ..small_build,
+    extra_size: 12,
+    slack: if small_build.is_worn { small_build.slack / 4 } else { small_build.slack },
+  }
+
   var rig = build.rig()
   rig.round_trip(trip, if is_gain { ticks } else { -ticks })
-  (_, report) = convert(build.description(), rig.lines)
+  (_, report) = convert(build.description("j"), rig.lines)
   expect report.contains("home, {if is_gain { "gained" } else { "lost" }} {ticks} tick")
 }
 
@@ -241,7 +152,7 @@ test "a damaged file is converted, or refused with a line" (position: u16, new_b
     (example_robot.utf8_lossy(), damaged(example_log, position, new_byte)),
   ] {
     lines = log.lines().map(line => "{line}")
-    _ = convert(description, lines.last_items(max(lines.size - 1, 0))) catch mistake {
+    _ = convert([description], lines.last_items(max(lines.size - 1, 0))) catch mistake {
       expect mistake.line >= 1
     }
   }
@@ -257,9 +168,9 @@ test "the largest numbers are exact, and a count beyond them is refused" {
     home 1e30 mm
     """
   lines: List<Text> = ["-9e9,j,9223372036854775807,1", "0,j,-223372036854775809,0"]
-  expect convert(description, lines).0[1]
+  expect convert([description], lines).0[1]
     == "0,j,9000000000000000000,,9000001000000000000000000000000000000,mm,certain,\n"
-  expect convert(description, lines + ["1e9,j,776627963145224191,0"]) fails Mistake {
+  expect convert([description], lines + ["1e9,j,776627963145224191,0"]) fails Mistake {
     line: 4,
     message: "j: the unwrapped count doesn't fit in 64 bits",
   }
