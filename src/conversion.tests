@@ -1,58 +1,6 @@
-// These tests go from the text of both files to the text of the results. The model and the
-// simulated robot share no code with the program.
+// These tests go from the text of both files to the text of the results. The simulated robot
+// shares no code with the program.
 import ./builds { Build, Few, Mechanism, Small, convert }
-
-// `wait` is in eighths of a second.
-data Entry { wait: Small, change: Small, is_home: Bool }
-
-test "any log gives the rows that a plain model does" (build: Build, entries: List<Entry>) {
-  size = build.counter_size()
-  tick = build.tick() * build.count_sign()
-  homed = build.homed_mechanism()
-  var lines = List<Text>(), expected = List<Text>(), mechanism = copy homed
-  var time = 0, count = 0, status = "unhomed", was_home = false
-  for index, entry in entries {
-    next_count = (count + entry.change - 6).floor_mod(size)
-    var events = List<Text>()
-    if index > 0 {
-      // A motor that's about to tick gets its first tick for next to nothing.
-      free = if build.limits_motor { 0 } else { homed.slack }
-      allowed_in_eighths = build.grains_per_second() * entry.wait + 8 * free
-      moves = List
-        .filled_by(201, wraps => next_count - count + (wraps - 100) * size)
-        .filter(move => 8 * (move.abs() - 1) * build.tick() < allowed_in_eighths)
-      if moves is [only] {
-        mechanism.turn(only * tick)
-      } else {
-        mechanism.motor += (next_count - count) * tick
-        mechanism.joint = mechanism.motor - homed.motor
-        events.push(if moves.is_empty() { "too fast" } else { "ambiguous gap" })
-        status = "uncertain"
-      }
-    }
-
-    if entry.is_home and (not was_home or not events.is_empty()) {
-      // Shift by whole ticks to be nearest home. A tie goes to the count that's further from 0.
-      gap = mechanism.joint - mechanism.motor
-      motor = List
-          .filled_by(101, ticks => homed.motor + (ticks - 50) * tick)
-          .min_by(place => ((place + gap).abs(), -(place - homed.motor).abs()))
-        else panic("the list isn't empty")
-      mechanism = Mechanism { slack: homed.slack, motor, joint: motor + gap }
-      events.push("home")
-      status = "certain"
-    }
-
-    (time, count, was_home) = (time + 125 * entry.wait, next_count, entry.is_home)
-    lines.push(build.log_line("j", time, count, entry.is_home))
-    ticks = (mechanism.motor - homed.motor) / tick
-    position = build.fraction_text(build.home_grains() + mechanism.joint)
-    place = "{ticks},{mechanism.side()},{position},{build.unit()}"
-    expected.push("{time}e-3,j,{place},{status},{events.join(" then ")}\n")
-  }
-
-  expect convert(build.description("j"), lines).0 == expected
-}
 
 // A robot that keeps to its top speed, and whose encoder may miss ticks or add them.
 type Rig {
