@@ -17,6 +17,7 @@
 
 ## Other rules
 - A speed limit is rounded up to a whole tick, since a motor that's about to tick needs only part of one. A limit in deg/s or mm/s also lets the motor cross the slack at no cost in time. One in motor_rpm doesn't.
+- A trusted count that puts the joint less than a tick from home is left alone, with no ticks gained or lost, since the motor may rest between two ticks. Any other count is corrected to the one that's nearest home.
 - The motor is taken not to reverse between two samples.
 - Times are taken as true, to the nearest nanosecond, and have to be within 292 years of 0. A joint's times may repeat but not go back. Different joints' rows may come in any order.
 - Gears don't change the direction. Only `reversed` does.

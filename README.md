@@ -56,7 +56,7 @@ The log of counts is a CSV file with the columns `time` (in seconds), `joint`, `
 - If the motor kept to its limit, a trusted step is the number of ticks that really passed, and no step is called too fast.
 - After a doubtful step, a joint is uncertain until a sample has the switch pressed.
 - In a trusted step, slack never moves the joint against the motor or further than it, and holds it back by no more than the slack.
-- Each arrival at the switch puts the joint within half a tick of home, and exactly there if the slack is taken up in the homing direction.
+- Each arrival at the switch puts the joint less than a tick from home, and exactly there if the slack is taken up in the homing direction.
 - Ticks gained or lost are measured exactly when every step since the last visit was trusted, and equal the correction to the count.
 - Rounding to six places gives the nearest such number.
 

@@ -127,6 +127,16 @@ pub fn Build.fraction_text(self, grains: Int) -> Text {
   if common == per_unit { "{grains / common}" } else { "{grains / common}/{per_unit / common}" }
 }
 
+// Reads a distance that `--exact` wrote, in grains.
+pub fn Build.read_fraction(self, text: Str) -> Int {
+  (top, bottom) = text.cut('/')
+  (some(numerator), some(denominator)) =
+    (top.to_int(), (bottom else "1").to_int()) else panic("this isn't a fraction")
+  grains = numerator * (1000 * @thousandth() / denominator)
+  expect @fraction_text(grains) == text
+  grains
+}
+
 pub fn Build.home_grains(self) -> Int { @home * @thousandth() }
 
 pub fn Build.log_line(self, name: Str, milliseconds: Int, total_count: Int, is_home: Bool) -> Text {

@@ -91,6 +91,13 @@ pub fn Drive.at_home(self, play: SlackParts) -> Pose {
   Pose { ticks: Int(ticks), play }
 }
 
+// The motor may rest anywhere between two ticks, so a true count can be less than a tick from home.
+pub fn Drive.may_be_home(self, pose: Pose) -> Bool {
+  claim result == (-@tick.abs() < @position(pose) - @home < @tick.abs())
+
+  (@position(pose) - @home).abs() < @tick.abs()
+}
+
 pub proof fn equal_counts_give_equal_positions(drive: Drive, first: Pose, second: Pose) {
   require drive.allows(first), drive.allows(second)
   require first.ticks == second.ticks

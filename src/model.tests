@@ -81,8 +81,9 @@ fn Model.add(edit self, entry: Entry, line: Int) -> (Text, Text) {
   }
 
   if entry.is_home and (not @was_home or doubt is not none) {
+    // A trusted count that's less than a tick from home may be true.
     counted = @ticks()
-    @shift_home()
+    if status != "certain" or @mechanism.joint.abs() >= @build.tick() { @shift_home() }
     (drift, status) = (counted - @ticks(), "certain")
     events.push("home")
   }

@@ -128,9 +128,24 @@ pub fn Tracker.add(edit self, sample: Sample) -> Reading {
       == (sample.is_home and ((old @last)?.is_home != true or result.doubt is not none))
   }
 
-  // A visit puts the joint at home.
+  // A visit leaves a trusted count alone if it may be true. Any other count is set to home's.
+  claim if succeeds and result.visit is some(visit) {
+    if visit is :measured(drift)
+        and old @last is some(last)
+        and @joint.drive.may_be_home(
+          @joint.drive.moved(old @pose, @joint.step(last, sample).move)
+        ) {
+      drift == 0
+    } else {
+      result.pose == @joint.drive.at_home(result.pose.play)
+    }
+  }
+
+  // So it puts the joint less than a tick from home, and exactly there in the homing direction.
   claim if succeeds and result.visit is not none {
-    sample.is_home and result.pose == @joint.drive.at_home(result.pose.play)
+    error = @joint.drive.position(result.pose) - @joint.drive.home
+    error.abs() < @joint.drive.tick.abs()
+      and (error == 0 or result.pose.play != @joint.drive.homing_play())
   }
 
   // Once trust is lost, only a visit restores it. Nobody is told of a drift that could be a missed
@@ -155,7 +170,8 @@ pub fn Tracker.add(edit self, sample: Sample) -> Reading {
   // A switch that stays pressed is one visit, unless the joint may have left and come back unseen.
   is_still_home = @last is some(previous) and previous.is_home and step.doubt is none
   if sample.is_home and not is_still_home {
-    home = @joint.drive.at_home(pose.play)
+    may_be_true = status == :certain and @joint.drive.may_be_home(pose)
+    home = if may_be_true { pose } else { @joint.drive.at_home(pose.play) }
     visit = if status == :certain { :measured(i128(pose.ticks) - home.ticks) } else { :unmeasured }
     (pose, status) = (home, :certain)
   }

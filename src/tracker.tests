@@ -50,6 +50,16 @@ test "slack isn't mistaken for drift when home is reached from the other side" {
   expect visits([home(0, 50), away(1, 20), home(2, 54)]) == [:unmeasured, :measured(0)]
 }
 
+test "nor is part of a tick, if the slack isn't a whole number of ticks" {
+  // The slack is two and a half ticks, which a sound encoder counts as two or as three.
+  drive = Drive { ..joint.drive, tick: 2, slack: 5 }
+  for (count, drift, ticks) in [(51, -2, 3), (52, 0, 2), (53, 0, 3), (54, 1, 3)] {
+    var tracker = Tracker(Joint { ..joint, drive })
+    last = [home(0, 50), away(1, 20), home(2, count)].map(sample => tracker.add(sample))[2]
+    expect last.visit == :measured(drift) and last.pose.ticks == ticks
+  }
+}
+
 test "a switch that stays pressed is one visit, unless there's a gap" {
   expect visits([home(0, 50), home(1, 48)]) == [:unmeasured]
   expect counts([home(0, 50), home(1, 48)])[1] == (-2, :certain)
