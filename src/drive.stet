@@ -136,3 +136,32 @@ pub proof fn position_is_ticks_from_home(drive: Drive, pose: Pose) {
     (:loose, :forward) => -drive.slack < lag < 0
   }
 }
+
+// Where a real joint is, in steps of which a part has `fineness`.
+pub spec data Machine { fineness: Int, joint: Int }
+
+// The motor pushes the joint from behind, and pulls it from the far side of the slack.
+spec fn Machine.turned_to(self, motor: Int, drive: Drive) -> Machine {
+  Machine { ..self, joint: min(max(@joint, motor), motor + drive.slack * @fineness) }
+}
+
+spec fn Machine.is_near(self, real: Int, tracked: Int, drive: Drive) -> Bool {
+  (real - tracked * @fineness).abs() < drive.tick.abs() * @fineness
+}
+
+// While the count is true, the motor is less than a tick from where it says. Then the position
+// stays less than a tick from the real joint too, however many steps and reversals there are.
+pub proof fn position_stays_within_a_tick(
+  drive: Drive,
+  pose: Pose,
+  move: Move,
+  before: Machine,
+  motor: Int,
+) {
+  require drive.allows(pose), Int.min_value() <= pose.ticks + move <= Int.max_value()
+  require before.fineness > 0, before.is_near(before.joint, drive.position(pose), drive)
+  require before.is_near(motor, drive.position(pose) - pose.play + move * drive.tick, drive)
+
+  spec after = before.turned_to(motor, drive)
+  claim after.is_near(after.joint, drive.position(drive.moved(pose, move)), drive)
+}
