@@ -29,15 +29,23 @@ fn track(edit tracker: Tracker, row: Row) -> Reading {
   }
 }
 
-// Returns the position log's row, if this line ends a sample's.
-pub fn Conversion.add_line(edit self, line: [u8]) -> Text? {
-  row = try @log.add_line(line)
+fn Conversion.add_row(edit self, row: Row) -> Text {
+  // A row changes nothing about any other joint.
+  claim every name: Text {
+    name == row.joint or identical(@states.get(name), (old @states).get(name))
+  }
+
+  claim if fails Mistake(mistake) { mistake.line == row.line }
+
   edit state = @states.get(row.joint)
     else fail Mistake { line: row.line, message: "the robot has no joint named `{row.joint}`" }
   reading = track(edit state.tracker, row)
   state.report.add(row, reading, state.tracker.joint, @notation)
   positions.row(row.time, state.tracker.joint, reading, @notation)
 }
+
+// Returns the position log's row, if this line ends a sample's.
+pub fn Conversion.add_line(edit self, line: [u8]) -> Text? { @add_row(try @log.add_line(line)) }
 
 pub fn Conversion.end(edit self) { @log.end() }
 

@@ -16,6 +16,9 @@ data Options {
 
 Options is cli.Cli { robot as "ROBOT", log as "LOG", out as "-o --out FILE" }
 
+// The only way that a file is changed is by a save, which is all or nothing.
+claim never uses files except [files.read, io.save_or_print]
+
 // Each holds the message for the user.
 type Failure = mistake(Text) | bad_file(Text)
 
@@ -28,6 +31,14 @@ fn refuse_to_replace(input: Path, out: Path) {
 }
 
 fn run(options: Options) {
+  // Nothing is saved until it's known not to be one of the inputs.
+  claim before io.save_or_print(saved, _) {
+    if saved is some(out) {
+      io.is_same_file(out, options.robot.path()) returned false
+        and io.is_same_file(out, options.log.path()) returned false
+    }
+  }
+
   if options.out is some(out) {
     refuse_to_replace(options.robot.path(), out.path())
     refuse_to_replace(options.log.path(), out.path())
