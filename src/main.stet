@@ -44,7 +44,7 @@ fn run(options: Options) {
     refuse_to_replace(options.log.path(), out.path())
   }
 
-  description = io.read_text(options.robot.path())
+  description = io.read(options.robot.path())
   joints = robot.read_joints(description) catch mistake { fail mistake_in(options.robot, mistake) }
 
   var conversion = Conversion(joints, if options.exact { :exact } else { :six_places })

@@ -110,6 +110,13 @@ test "a mistake in the log names its line, and leaves the old output" with scena
   })
 }
 
+test "a description that isn't UTF-8 is refused with its line" with scenarios {
+  with_tool(() => {
+    write_file("latin1", concat(["joint arm\n\n# up to 90", [0xb0], "\n"]))
+    expect run_command("latin1 log") == refusal(1, "latin1:3: this line isn't UTF-8 text")
+  })
+}
+
 test "files that can't be used are refused" with scenarios {
   with_tool(() => {
     write_file("empty", "")

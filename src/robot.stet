@@ -202,10 +202,18 @@ fn read_sections(text: Str) -> List<Section> {
   sections
 }
 
+fn decoded(bytes: [u8]) -> Str {
+  bytes.utf8() else {
+    index = bytes.split('\n').list().find_where(line => line.utf8() is none)
+      else panic("lines of UTF-8 make a file of UTF-8")
+    fail Mistake { line: index + 1, message: "this line isn't UTF-8 text" }
+  }
+}
+
 // Returns the joints by name, in the order that they're described.
-pub fn read_joints(text: Str) -> Map<Text, Joint> {
+pub fn read_joints(description: [u8]) -> Map<Text, Joint> {
   var joints = Map<Text, Joint>()
-  for section in read_sections(text) {
+  for section in read_sections(decoded(description)) {
     joint = section.design().joint()
       else fail section.heading.mistake("this joint's numbers have too many digits to stay exact")
     if joints.has(joint.name) {
