@@ -76,6 +76,7 @@ pub fn LogReader.add_line(edit self, line: [u8]) -> Row? {
     :invalid(reason) => fail @invalid(reason)
   }
 
+  if @lines.row is [only] and only.is_blank() { return none }
   if @columns is some(columns) { return @read_row(columns) }
   @columns = @read_header()
   none

@@ -19,6 +19,11 @@ test "columns are found by name, and others are ignored" {
     == [Row { line: 3, time: "1.50", joint: "wrist", sample }]
 }
 
+test "a line of spaces is blank" {
+  rows = rows_of(" \ntime,joint,count,home\n \t\n0,a,1,0\n  ")
+  expect rows.map(row => row.line) == [4]
+}
+
 test "times are read to the nearest nanosecond" {
   expect read_nanoseconds("0.30000000000000004") == 300_000_000
   expect read_nanoseconds("0.7999999999999999") == 800_000_000
