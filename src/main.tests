@@ -110,6 +110,19 @@ test "a mistake in the log names its line, and leaves the old output" with scena
   })
 }
 
+test "lines are counted as an editor counts them" with scenarios {
+  with_tool(() => {
+    start = "\u{feff}time,joint,count,home,note\r\n\r\n0,arm,0,1,\"two\r\nlines\"\r\n \r\n"
+    write_file("log", start + "9,arm,0,0,\r\n")
+    expect run_command("robot log").stderr
+      .contains("\n  0 s (line 3): home, first visit\n  9 s (line 6): ambiguous gap\n")
+    write_file("log", start + "9,leg,0,0,\r\n")
+    expect run_command("robot log -o out")
+      == refusal(1, "log:6: the robot has no joint named `leg`")
+    expect read_file("out") is none
+  })
+}
+
 test "a description that isn't UTF-8 is refused with its line" with scenarios {
   with_tool(() => {
     write_file("latin1", concat(["joint arm\n\n# up to 90", [0xb0], "\n"]))
