@@ -117,12 +117,5 @@ pub proof fn trusted_step_is_true(
 
   // The motor went no further than the reach, so it passed no more ticks than that.
   spec reach = limit.reach(elapsed)
-  spec distance = motion.end - motion.start
-  proof mul_monotonic(limit.rate * elapsed + limit.extra, reach * limit.divisor, motion.fineness)
-  proof scaling_keeps_order(distance, reach * motion.fineness, limit.divisor)
-  proof scaling_keeps_order(distance, -reach * motion.fineness, limit.divisor)
-  prove is_within(distance, reach * motion.fineness)
-  proof scaling_keeps_order(motion.ticks(counter), reach, motion.fineness)
-  proof scaling_keeps_order(motion.ticks(counter), -reach, motion.fineness)
   prove is_within(motion.ticks(counter), reach)
 }

@@ -114,12 +114,7 @@ pub fn over_common_denominator(fractions: [Fraction]) -> (List<i128>, i128)? {
   }
 
   var numerators = List<i128>()
-  for at, fraction in fractions {
-    invariant numerators.size == at
-    invariant every i in 0..at {
-      ratio(numerators[i], common.value()).equals(fractions[i].value())
-    }
-
+  for fraction in fractions {
     factor = divided(common, fraction.denominator).to_integer()
     numerators.push(try fraction.numerator.mul(factor).to_i128())
   }

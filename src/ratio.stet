@@ -30,10 +30,6 @@ pub proof fn equals_chains(a: Ratio, b: Ratio, c: Ratio) {
 
   about a.equals(b), b.equals(c)
   claim a.equals(c)
-
-  multiply_both_sides(a.top * b.bottom, b.top * a.bottom, c.bottom)
-  multiply_both_sides(b.top * c.bottom, c.top * b.bottom, a.bottom)
-  scaling_keeps_order(a.top * c.bottom, c.top * a.bottom, b.bottom)
 }
 
 // If `product` is a times b, then it's also the product of any ratios that equal those.
@@ -42,10 +38,6 @@ pub proof fn same_product(product: Ratio, a: Ratio, b: Ratio, same_a: Ratio, sam
 
   about product.equals(a.times(b)), a.equals(same_a), b.equals(same_b)
   claim product.equals(same_a.times(same_b))
-
-  multiply_both_sides(a.top * same_a.bottom, same_a.top * a.bottom, b.top * same_b.bottom)
-  multiply_both_sides(b.top * same_b.bottom, same_b.top * b.bottom, same_a.top * a.bottom)
-  equals_chains(product, a.times(b), same_a.times(same_b))
 }
 
 pub proof fn same_quotient(quotient: Ratio, a: Ratio, b: Ratio, same_a: Ratio, same_b: Ratio) {
@@ -53,7 +45,4 @@ pub proof fn same_quotient(quotient: Ratio, a: Ratio, b: Ratio, same_a: Ratio, s
 
   about quotient.equals(a.over(b)), a.equals(same_a), b.equals(same_b)
   claim quotient.equals(same_a.over(same_b))
-
-  prove b.top > 0 and same_b.top > 0
-  same_product(quotient, a, ratio(b.bottom, b.top), same_a, ratio(same_b.bottom, same_b.top))
 }

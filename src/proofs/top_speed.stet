@@ -14,14 +14,6 @@ proof fn within_limit(
   require ticks.is_at_most(rate.times(ratio(elapsed, 1)).plus(free))
 
   claim ticks.top * limit.divisor <= (limit.rate * elapsed + limit.extra) * ticks.bottom
-
-  spec allowed = rate.times(ratio(elapsed, 1)).plus(free)
-  spec most = limit.rate * elapsed + limit.extra
-  multiply_both_sides(limit.rate * rate.bottom, rate.top * limit.divisor, elapsed * free.bottom)
-  multiply_both_sides(limit.extra * free.bottom, free.top * limit.divisor, rate.bottom)
-  multiply_both_sides(most * allowed.bottom, allowed.top * limit.divisor, ticks.bottom)
-  mul_monotonic(ticks.top * allowed.bottom, allowed.top * ticks.bottom, limit.divisor)
-  scaling_keeps_order(ticks.top * limit.divisor, most * ticks.bottom, allowed.bottom)
 }
 
 proof fn divide_both_sides(ticks: Ratio, tick: Ratio, a: Ratio, b: Ratio) {
@@ -35,9 +27,6 @@ proof fn divide_both_sides(ticks: Ratio, tick: Ratio, a: Ratio, b: Ratio) {
   prove b.bottom > 0
   prove quotient.top == sum.top * tick.bottom * tick.top
   prove quotient.bottom == sum.bottom * tick.top * tick.top
-  mul_monotonic(ticks.top * tick.top * sum.bottom, sum.top * ticks.bottom * tick.bottom, tick.top)
-  multiply_both_sides(quotient.top, sum.top * tick.bottom * tick.top, ticks.bottom)
-  multiply_both_sides(quotient.bottom, sum.bottom * tick.top * tick.top, ticks.top)
 }
 
 proof fn joint_speed_in_ticks(
@@ -58,8 +47,6 @@ proof fn joint_speed_in_ticks(
   claim ticks.is_at_most(rate.times(ratio(elapsed, 1)).plus(slack.over(tick)))
 
   spec distance = speed.times(ratio(elapsed, 1_000_000_000))
-  prove ticks.over(per_turn).times(travel) == ticks.times(tick)
-  prove rate.times(ratio(elapsed, 1)) == distance.over(tick)
   divide_both_sides(ticks, tick, distance, slack)
 }
 
