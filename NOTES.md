@@ -4,6 +4,7 @@
 - **Is the home switch a point?** The spec gives it no width, so a sample with the switch pressed is taken to be exactly at home when it's the first of a run of such samples, or the first after a doubtful step. A wide switch that's met from both sides, or one that's sampled late, shows up as ticks gained or lost.
 - **Should a visit home correct the count, or only report on it?** It corrects it. So "unwrapped count" means ticks from home, and lost ticks spoil positions only until the next visit.
 - **Which way is the slack taken up when the counts can't say,** at the start of a log and after a doubtful step? It's assumed to be the way that the joint homes. If that's wrong and the joint is at home before the motor has crossed the slack, positions are off by up to the slack until the next visit, which reports that as ticks gained or lost.
+- **Should one tick at the far side of the switch count as gained or lost?** If the slack isn't a whole number of ticks, a sound encoder can show either of two counts there, and both are accepted. So a real tick can go unreported until a visit in the homing direction. A first visit from that side, or the first after a doubtful step, has to guess between the two, and a correction there does too. If the guess is wrong, the count is a tick off until a visit in the homing direction reports that tick.
 - **What if the speed limit leaves no possibility at all?** The sample is marked `too fast`, and is treated like an ambiguous gap.
 
 ## Rules that must always hold
@@ -24,6 +25,8 @@
 - "Gained" means that the counter read higher than it should at home, and "lost" lower, even on a reversed counter.
 - The report lists only the first doubtful step of each uncertain stretch. The position log marks them all.
 - A doubtful step that ends at home is a visit, so its row is certain, and its event is, for example, `ambiguous gap then home`.
+- Both files have to be UTF-8, even in their comments.
+- A setting that's missing, or numbers with too many digits, are blamed on the `joint` line.
 - The log's columns may come in any order and in either case. Other columns, blank lines and spaces around a cell are ignored.
 - The first mistake ends the run, with no report. `--out` then keeps its old contents, but rows that were already printed stay printed. `--out` can't name an input.
 - Nothing is approximated to make it fit. Counts and unwrapped counts have to fit in 64 signed bits, and a joint is refused if its numbers over a common denominator need more than about 18 digits for a tick, the slack or the speed, or 30 for home.

@@ -51,13 +51,36 @@ The log of counts is a CSV file with the columns `time` (in seconds), `joint`, `
 [NOTES.md](NOTES.md) has the finer rules, and what's assumed about the switch and the slack.
 
 ## What's proved
-- Equal unwrapped counts, with the slack taken up the same way, give equal positions.
+From a joint's numbers:
+- The tick's size is exactly what its encoder, gears, belts and screw make it. The slack, home and the speed limit are exactly as given, in any of their units.
+
+For each step from one sample to the next:
 - A step is trusted exactly when the speed limit leaves one possibility, and no wrap is inferred otherwise.
-- If the motor kept to its limit, a trusted step is the number of ticks that really passed, and no step is called too fast.
+- If the joint kept to the top speed that you gave, and the encoder missed nothing, a trusted step is the number of ticks that really passed, and no step is called too fast. The motor may stop anywhere between two ticks.
 - After a doubtful step, a joint is uncertain until a sample has the switch pressed.
-- In a trusted step, slack never moves the joint against the motor or further than it, and holds it back by no more than the slack.
-- Each arrival at the switch puts the joint less than a tick from home, and exactly there if the slack is taken up in the homing direction.
-- Ticks gained or lost are measured exactly when every step since the last visit was trusted, and equal the correction to the count.
+- In a trusted step, slack never moves the joint against the motor or further than it, and holds it back by no more than the slack. A visit home leaves the slack alone, and a doubtful step sets it to the homing direction.
+- If the position was less than a tick from the real joint's and the count is true, it still is after the motor has turned.
+- A joint refuses a sample only if its count is out of range, its time runs backward, or the unwrapped count outgrows 64 bits. That mistake gets the row's line, and no row changes another joint.
+
+About positions and home:
+- Equal unwrapped counts, with the slack taken up the same way, give equal positions. That's home plus so many ticks, less the slack if it's taken up against the homing direction.
+- A joint's first sample has a count of 0 and is at home's position, whatever the counter reads.
+- Each arrival at the switch is a visit. A switch that stays pressed is another only after a doubtful step.
+- A visit puts the joint less than a tick from home, and exactly there if the slack is taken up in the homing direction.
+- Ticks gained or lost are measured exactly when every step since the last visit was trusted, and equal the correction to the count. There are none if the count already put the joint less than a tick from home.
 - Rounding to six places gives the nearest such number.
 
-Those proofs are about numbers that have already been read. Reading the two files, working out a tick's size and the speed limit from the description, and writing the position log and the report are only tested: by examples, against a plain model, with a simulated robot, with damaged files, and on a million samples. So is leaving your files unspoiled when a run fails. That a count is in its counter's range, and that time doesn't run backward, is checked at every sample.
+About your files:
+- The only change to any file is the save of the position log, and that comes after both inputs have been found to be other files.
+
+## Where the proofs stop
+They're about numbers that have already been read, and end before those are written. They take one step at a time, so a whole run is only tested. They take the switch to be a point, and the slack to be as assumed at the start and after a doubtful step (see [NOTES.md](NOTES.md)).
+
+**Checked as it runs:** that a count is in its counter's range, that time doesn't run backward, and that nothing is left over when a fraction is reduced, since the library's greatest common divisor isn't proved.
+
+**Only tested:**
+- Reading both files, accepting every joint whose numbers fit, and writing the position log and the report. They're compared with a plain model, for two drawn joints with every kind of stage and unit, in both notations.
+- That certain positions are true over a whole run, and that ticks which were really gained or lost are reported. A simulated robot stops between ticks, and reaches home from either side.
+- That the line given for a mistake is the right one. The example's files are damaged at every byte.
+- That a save is all or nothing, through kills, power cuts and a failing disk.
+- That the built program stays exact over a million samples.

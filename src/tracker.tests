@@ -60,6 +60,12 @@ test "nor is part of a tick, if the slack isn't a whole number of ticks" {
   }
 }
 
+test "a first visit from the far side has to guess that part, and the next one mends it" {
+  var tracker = Tracker(Joint { ..joint, drive: Drive { ..joint.drive, tick: 2, slack: 5 } })
+  samples = [away(0, 20), home(1, 52), away(2, 90), home(3, 50)]
+  expect samples.filter_map(sample => tracker.add(sample).visit) == [:unmeasured, :measured(1)]
+}
+
 test "a switch that stays pressed is one visit, unless there's a gap" {
   expect visits([home(0, 50), home(1, 48)]) == [:unmeasured]
   expect counts([home(0, 50), home(1, 48)])[1] == (-2, :certain)
