@@ -66,6 +66,14 @@ test "a first visit from the far side has to guess that part, and the next one m
   expect samples.filter_map(sample => tracker.add(sample).visit) == [:unmeasured, :measured(1)]
 }
 
+test "a joint that reaches the switch has taken up its slack, even if that wasn't known" {
+  // The motor moves forward by less than the slack. The joint follows, so it was already pushed.
+  start: List<Sample> = each([], [home(-9, 50), away(-8, 30)])
+  samples = start + [away(0, 53), home(1, 54), away(2, 90), home(3, 50)]
+  expect counts(samples).last_items(3) == [(4, :certain), (40, :certain), (0, :certain)]
+  expect visits(samples).last() == :measured(0)
+}
+
 test "a switch that stays pressed is one visit, unless there's a gap" {
   expect visits([home(0, 50), home(1, 48)]) == [:unmeasured]
   expect counts([home(0, 50), home(1, 48)])[1] == (-2, :certain)
