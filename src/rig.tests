@@ -90,16 +90,24 @@ fn Rig.reach_switch(edit self) {
   @creep((motor - @mechanism.motor) * @outward(), ends_at_home: true)
 }
 
+// The logger stops for long enough to leave an ambiguous gap.
+fn Rig.pause(edit self) { @milliseconds += 1_000_000 }
+
+// What was logged so far is thrown away.
+fn Rig.restart_log(edit self) { (@lines, @truths) = ([], []) }
+
 // A row that's marked certain has the true count. Its position is less than a tick from the true
-// one, and is exactly that if the motor only ever stopped on whole ticks. Returns the report.
-fn Rig.check_rows(self) -> Text {
+// one, and is exactly that if the motor only ever stopped on whole ticks. Both may be off by
+// `guessed_ticks` more. Returns the report.
+fn Rig.check_rows(self, guessed_ticks: Int = 0) -> Text {
   (rows, report) = convert(@build.description("j"), @lines)
   for index, row in rows {
     cells = row.split(',').list()
-    if cells[6] == "uncertain" { continue }
-    expect cells[2] == "{@truths[index].ticks}"
+    if cells[6] != "certain" { continue }
+    ticks = cells[2].to_int() else panic("a count is a whole number")
+    expect (ticks - @truths[index].ticks).abs() <= guessed_ticks
     error = (@build.read_fraction(cells[4]) - @truths[index].grains).abs()
-    expect error < if @has_split_a_tick { @build.tick() } else { 1 }
+    expect error < if @has_split_a_tick { (1 + guessed_ticks) * @build.tick() } else { 1 }
   }
 
   report
@@ -139,6 +147,37 @@ test "a sound encoder gains and loses nothing, from whichever side it reaches ho
   report = rig.check_rows()
   expect report.contains(" 0 uncertain, 0 unhomed")
   expect report.count("home, no ticks gained or lost") == trips.size
+}
+
+test "a joint that's seen to reach the switch is placed truly, however the log lost track of it" (
+  setup: Setup,
+  is_on_far_side: Bool,
+  ticks_away: Few,
+  is_new_log: Bool,
+  detour: List<Move>?,
+  after: List<Move>,
+) {
+  var rig = Rig(setup.without_gaps())
+  (tick, slack) = (rig.build.tick(), rig.mechanism.slack)
+
+  // The joint is already on its way to the switch when the log loses track of it.
+  side = if is_on_far_side { -1 } else { 1 }
+  rig.creep(side * 12 * tick, ends_at_home: false)
+  while rig.mechanism.joint.abs() >= (ticks_away + 1) * tick { rig.move(-side * tick) }
+  if is_new_log { rig.restart_log() } else { rig.pause() }
+  rig.move(0)
+  rig.wander(detour else [])
+
+  // The counts can't show which way a joint came if it came by less than a tick.
+  while rig.mechanism.joint.abs() < tick { rig.move(tick) }
+
+  // Nor can they show where in a tick the far side of the slack is (see NOTES.md).
+  has_to_guess = rig.mechanism.joint * rig.outward() < 0 and slack % tick != 0
+  rig.reach_switch()
+  rig.wander(after)
+  rig.home()
+  report = rig.check_rows(guessed_ticks: if has_to_guess { 1 } else { 0 })
+  expect has_to_guess or report.count("home, no ticks gained or lost") == 1
 }
 
 test "the ticks that an encoder really gained or lost are reported" (
