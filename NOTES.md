@@ -3,7 +3,7 @@
 ## Open questions
 - **Is the home switch a point?** The spec gives it no width, so a sample with the switch pressed is taken to be exactly at home when it's the first of a run of such samples, or the first after a doubtful step. A wide switch that's met from both sides, or one that's sampled late, shows up as ticks gained or lost.
 - **Should a visit home correct the count, or only report on it?** It corrects it. So "unwrapped count" means ticks from home, and lost ticks spoil positions only until the next visit.
-- **Which way is the slack taken up when the counts can't say,** at the start of a log and after a doubtful step? It's assumed to be the way that the joint homes. If that's wrong and the joint is at home before the motor has crossed the slack, positions are off by up to the slack until the next visit, which reports that as ticks gained or lost.
+- **Which way is the slack taken up when the counts can't say,** at the start of a log and after a doubtful step? It's assumed to be the way that the joint homes. That stands if the switch is already pressed there, or is pressed before the count has changed. If it's wrong, positions are off by up to the slack until the next visit, which reports that as ticks gained or lost.
 - **Should one tick at the far side of the switch count as gained or lost?** If the slack isn't a whole number of ticks, a sound encoder can show either of two counts there, and both are accepted. So a real tick can go unreported until a visit in the homing direction. A first visit from that side, or the first after a doubtful step, has to guess between the two, and a correction there does too. If the guess is wrong, the count is a tick off until a visit in the homing direction reports that tick.
 - **What if the speed limit leaves no possibility at all?** The sample is marked `too fast`, and is treated like an ambiguous gap.
 
@@ -19,6 +19,7 @@
 ## Other rules
 - A speed limit is rounded up to a whole tick, since a motor that's about to tick needs only part of one. A limit in deg/s or mm/s also lets the motor cross the slack at no cost in time. One in motor_rpm doesn't.
 - A trusted count that puts the joint less than a tick from home is left alone, with no ticks gained or lost, since the motor may rest between two ticks. Any other count is corrected to the one that's nearest home.
+- A joint has to move to reach its switch. So if the slack was only assumed, and the counts since then allow it to be taken up on just one side, the visit takes that side.
 - The motor is taken not to reverse between two samples.
 - Times are taken as true, to the nearest nanosecond, and have to be within 292 years of 0. A joint's times may repeat but not go back. Different joints' rows may come in any order.
 - Gears don't change the direction. Only `reversed` does.

@@ -58,7 +58,8 @@ For each step from one sample to the next:
 - A step is trusted exactly when the speed limit leaves one possibility, and no wrap is inferred otherwise.
 - If the joint kept to the top speed that you gave, and the encoder missed nothing, a trusted step is the number of ticks that really passed, and no step is called too fast. The motor may stop anywhere between two ticks.
 - After a doubtful step, a joint is uncertain until a sample has the switch pressed.
-- In a trusted step, slack never moves the joint against the motor or further than it, and holds it back by no more than the slack. A visit home leaves the slack alone, and a doubtful step sets it to the homing direction.
+- In a trusted step, slack never moves the joint against the motor or further than it, and holds it back by no more than the slack. A doubtful step sets it to the homing direction.
+- A visit home leaves the slack alone, unless it was only assumed and the counts allow it to be taken up on just one side. Then it's set to that side.
 - If the position was less than a tick from the real joint's and the count is true, it still is after the motor has turned.
 - A joint refuses a sample only if its count is out of range, its time runs backward, or the unwrapped count outgrows 64 bits. That mistake gets the row's line, and no row changes another joint.
 
@@ -80,7 +81,7 @@ They're about numbers that have already been read, and end before those are writ
 
 **Only tested:**
 - Reading both files, accepting every joint whose numbers fit, and writing the position log and the report. They're compared with a plain model, for two drawn joints with every kind of stage and unit, in both notations.
-- That certain positions are true over a whole run, and that ticks which were really gained or lost are reported. A simulated robot stops between ticks, and reaches home from either side.
+- That certain positions are true over a whole run, and that ticks which were really gained or lost are reported. A simulated robot stops between ticks, and reaches home from either side, even just after a gap or the start of the log.
 - That the line given for a mistake is the right one. The example's files are damaged at every byte.
 - That a save is all or nothing, through kills, power cuts and a failing disk.
 - That the built program stays exact over a million samples.

@@ -56,6 +56,10 @@ pub fn Drive.slack_at(self, pose: Pose) -> Slack {
   }
 }
 
+fn Drive.play_after(self, play: SlackParts, move: Move) -> SlackParts {
+  Int((play - move * @tick).clamp(0, @slack))
+}
+
 // Returns the pose after the motor has turned by `move` ticks without reversing.
 pub fn Drive.moved(self, pose: Pose, move: Move) -> Pose {
   require @allows(pose)
@@ -75,7 +79,38 @@ pub fn Drive.moved(self, pose: Pose, move: Move) -> Pose {
   }
 
   ticks = Int.of(pose.ticks + move) else fail CountOverflow {}
-  Pose { ticks, play: Int((pose.play - move * @tick).clamp(0, @slack)) }
+  Pose { ticks, play: @play_after(pose.play, move) }
+}
+
+// What the play may be. It isn't known at the start of a log or after a doubtful step, and the
+// range shrinks as the motor turns.
+pub data PlayRange { least: SlackParts, most: SlackParts }
+
+pub fn PlayRange.only(play: SlackParts) -> PlayRange { PlayRange { least: play, most: play } }
+
+pub fn PlayRange.has(self, play: SlackParts) -> Bool { @least <= play <= @most }
+
+pub fn Drive.any_play(self) -> PlayRange { PlayRange { least: 0, most: @slack } }
+
+pub fn Drive.plays_after(self, plays: PlayRange, move: Move) -> PlayRange {
+  claim every play: SlackParts {
+    if plays.has(play) { result.has(@play_after(play, move)) }
+  }
+
+  PlayRange { least: @play_after(plays.least, move), most: @play_after(plays.most, move) }
+}
+
+// A joint that's moving has its slack taken up. This returns its play, if only one side is in
+// range.
+pub fn Drive.moving_play(self, plays: PlayRange) -> SlackParts? {
+  claim (result is none) == (plays.has(0) == plays.has(@slack))
+  claim if result is some(play) { plays.has(play) and (play == 0 or play == @slack) }
+
+  match (plays.has(0), plays.has(@slack)) {
+    (true, false) => 0
+    (false, true) => @slack
+    else => none
+  }
 }
 
 // Returns the pose of a joint that's at home with this much play.

@@ -19,6 +19,7 @@ type Model {
   milliseconds: Int = 0,
   count: Int = 0,
   was_home: Bool = false,
+  strayed: List<Int> = [0],  // the motor's places since its slack was assumed, from where it was
   outcomes: List<Outcome> = [],
 }
 
@@ -50,12 +51,23 @@ fn Model.turn_to(edit self, count: Int, wait: Small) -> Text? {
     .filter(move => 8 * (move.abs() - 1) * @build.tick() < allowed_in_eighths)
   if moves is [only] {
     @mechanism.turn(only * @signed_tick())
+    @strayed.push(@strayed[@strayed.size - 1] + only * @signed_tick())
     return none
   }
 
   @mechanism.motor += (count - @count) * @signed_tick()
   @mechanism.joint = @mechanism.motor - @build.homed_mechanism().motor
+  @strayed = [0]
   if moves.is_empty() { "too fast" } else { "ambiguous gap" }
+}
+
+// A motor that's as far against the homing direction as it has been since its slack was assumed may
+// have been pushing the joint that way. One that has reached the switch must have been.
+fn Model.correct_assumed_slack(edit self) {
+  places = @strayed.map(place => if @build.homes_forward { -place } else { place })
+  if places.last() == places.max() and places.min() != places.max() {
+    @mechanism.joint = @mechanism.motor + if @build.homes_forward { @mechanism.slack } else { 0 }
+  }
 }
 
 // Shifts by whole ticks to be nearest home. A tie goes to the count that's further from 0.
@@ -81,8 +93,10 @@ fn Model.add(edit self, entry: Entry, line: Int) -> (Text, Text) {
   }
 
   if entry.is_home and (not @was_home or doubt is not none) {
-    // A trusted count that's less than a tick from home may be true.
     counted = @ticks()
+    if status != "certain" { @correct_assumed_slack() }
+
+    // A trusted count that's less than a tick from home may be true.
     if status != "certain" or @mechanism.joint.abs() >= @build.tick() { @shift_home() }
     (drift, status) = (counted - @ticks(), "certain")
     events.push("home")

@@ -1,6 +1,6 @@
 // Follows one joint from sample to sample, and keeps track of what can be trusted.
 import ./counter { Counter, Doubt, SpeedLimit, Step }
-import ./drive { Drive, Pose }
+import ./drive { Drive, PlayRange, Pose }
 
 pub type Unit = deg | mm
 
@@ -23,19 +23,25 @@ pub type Tracker {
   pub readonly joint: Joint,
   last: Sample? = none,
   pose: Pose,
+  plays: PlayRange,  // while this has several, the pose's play is only an assumption
   status: Status = :unhomed,
 }
-  claim @joint.drive.allows(@pose)
+  claim @joint.drive.allows(@pose) and @plays.has(@pose.play)
+  claim if @status == :certain { @plays == PlayRange.only(@pose.play) }
   claim if @last is some(last) {
     @joint.counter.has(last.count) and (@status == :certain or not last.is_home)
   } else {
-    @status == :unhomed and @pose.ticks == 0 and @pose.play == @joint.drive.homing_play()
+    @status == :unhomed
+      and @pose.ticks == 0
+      and @pose.play == @joint.drive.homing_play()
+      and @plays == @joint.drive.any_play()
   }
 
 pub fn Tracker.new(joint: Joint) -> Tracker {
   claim result.status == :unhomed and result.last is none and result.joint == joint
 
-  Tracker { joint, pose: Pose { ticks: 0, play: joint.drive.homing_play() } }
+  drive = joint.drive
+  Tracker { joint, pose: Pose { ticks: 0, play: drive.homing_play() }, plays: drive.any_play() }
 }
 
 // What the counter and the speed limit make of two samples in a row.
@@ -110,14 +116,28 @@ pub fn Tracker.add(edit self, sample: Sample) -> Reading {
     result.pose == @joint.drive.moved(old @pose, i128(result.pose.ticks) - (old @pose).ticks)
   }
 
-  // A visit corrects the count and leaves the slack as the motor took it up. After a doubtful step,
-  // the slack is assumed to be taken up in the homing direction.
+  // After a doubtful step, the slack is assumed to be taken up in the homing direction. A visit
+  // leaves it as the motor took it up, unless it was assumed and the counts allow only one side.
   claim if succeeds and old @last is some(last) {
+    move = @joint.step(last, sample).move
+    followed = @joint.drive.moved(old @pose, move).play
     result.pose.play
-      == if result.doubt is none {
-        @joint.drive.moved(old @pose, @joint.step(last, sample).move).play
-      } else {
+      == if result.doubt is not none {
         @joint.drive.homing_play()
+      } else if result.visit is some(:unmeasured) {
+        @joint.drive.moving_play(@joint.drive.plays_after(old @plays, move)) else followed
+      } else {
+        followed
+      }
+  }
+
+  // Until that visit, any play is possible that the motor's moves haven't ruled out.
+  claim if succeeds and result.status != :certain {
+    @plays
+      == if old @last is some(last) and result.doubt is none {
+        @joint.drive.plays_after(old @plays, @joint.step(last, sample).move)
+      } else {
+        @joint.drive.any_play()
       }
   }
 
@@ -161,9 +181,10 @@ pub fn Tracker.add(edit self, sample: Sample) -> Reading {
 
   step = @step_to(sample)
   var pose = @joint.drive.moved(@pose, step.move), status = @status, visit: Visit? = none
+  var plays = @joint.drive.plays_after(@plays, step.move)
   if step.doubt is not none {
     // Nothing is known of how the motor turned, so the slack is assumed, as it is at the start.
-    pose.play = @joint.drive.homing_play()
+    (pose.play, plays) = (@joint.drive.homing_play(), @joint.drive.any_play())
     status = :uncertain
   }
 
@@ -171,11 +192,14 @@ pub fn Tracker.add(edit self, sample: Sample) -> Reading {
   is_still_home = @last is some(previous) and previous.is_home and step.doubt is none
   if sample.is_home and not is_still_home {
     may_be_true = status == :certain and @joint.drive.may_be_home(pose)
-    home = if may_be_true { pose } else { @joint.drive.at_home(pose.play) }
+
+    // The joint had to move to reach the switch, which may show that the assumed play was wrong.
+    play = @joint.drive.moving_play(plays) else pose.play
+    home = if may_be_true { pose } else { @joint.drive.at_home(play) }
     visit = if status == :certain { :measured(i128(pose.ticks) - home.ticks) } else { :unmeasured }
-    (pose, status) = (home, :certain)
+    (pose, plays, status) = (home, PlayRange.only(home.play), :certain)
   }
 
-  (@last, @pose, @status) = (sample, pose, status)
+  (@last, @pose, @plays, @status) = (sample, pose, plays, status)
   Reading { pose, status, doubt: step.doubt, visit }
 }
