@@ -80,6 +80,14 @@ test "a switch that stays pressed is one visit, unless there's a gap" {
   expect visits([home(0, 50), home(9, 48)]) == [:unmeasured, :unmeasured]
 }
 
+test "a gap doesn't move a joint that's parked on its switch" {
+  // It stopped just past the switch's edge, or its motor backed into the slack.
+  ticks = each(-2, 3)
+  samples = [home(0, 50), home(1, 50 + ticks), home(9, 50 + ticks), away(10, 90), home(11, 50)]
+  expect counts(samples).last_items(3) == [(ticks, :certain), (40, :certain), (0, :certain)]
+  expect visits(samples) == [:unmeasured, :unmeasured, :measured(0)]
+}
+
 test "impossible samples are refused" {
   expect readings([away(0, 256)]) fails BadSample.count_out_of_range
   expect readings([away(1, 0), away(0, 0)]) fails BadSample.time_runs_backward
