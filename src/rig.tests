@@ -180,6 +180,27 @@ test "a joint that's seen to reach the switch is placed truly, however the log l
   expect has_to_guess or report.count("home, no ticks gained or lost") == 1
 }
 
+test "a pause in the log costs nothing while the joint is parked at home" (
+  setup: Setup,
+  before: List<Move>,
+  ticks_into_slack: Small,
+  after: List<Move>,
+) {
+  var rig = Rig(setup.without_gaps())
+  rig.wander(before)
+  rig.reach_switch()
+
+  // The motor backs away from the joint, which stays on the switch.
+  away = if rig.mechanism.side() == "forward" { -1 } else { 1 }
+  ticks = min(ticks_into_slack, rig.mechanism.slack / rig.build.tick())
+  rig.move(away * rig.outward() * ticks * rig.build.tick(), is_home: true)
+  rig.pause()
+  rig.move(0, is_home: true)
+  rig.wander(after)
+  rig.home()
+  expect rig.check_rows().count("home, no ticks gained or lost") == 2
+}
+
 test "the ticks that an encoder really gained or lost are reported" (
   setup: Setup,
   trip: List<Move>,

@@ -89,6 +89,12 @@ pub fn Tracker.add(edit self, sample: Sample) -> Reading {
       and @joint.drive.position(result.pose) == @joint.drive.home
   }
 
+  // Time alone never moves a joint: if a sample reads as the last one did, and its position is
+  // certain, it's the same position.
+  claim if succeeds and result.status == :certain and old @last is some(last) {
+    sample.count != last.count or sample.is_home != last.is_home or result.pose == old @pose
+  }
+
   // Only a doubtful step makes a joint uncertain, and only the home switch makes it certain.
   claim if succeeds {
     result.status
