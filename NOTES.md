@@ -1,7 +1,7 @@
 # Notes
 
 ## Open questions
-- **Is the home switch a point?** The spec gives it no width, so a sample with the switch pressed is taken to be exactly at home when it's the first of a run of such samples, or the first after a doubtful step. A wide switch that's met from both sides, or one that's sampled late, shows up as ticks gained or lost.
+- **Is the home switch a point?** The spec gives it no width, so a sample with the switch pressed is taken to be exactly at home when it's the first of a run of such samples, or the first after a doubtful step that changed the count. A wide switch that's met from both sides, or one that's sampled late, shows up as ticks gained or lost.
 - **Should a visit home correct the count, or only report on it?** It corrects it. So "unwrapped count" means ticks from home, and lost ticks spoil positions only until the next visit.
 - **Which way is the slack taken up when the counts can't say,** at the start of a log and after a doubtful step? It's assumed to be the way that the joint homes. That stands if the switch is already pressed there, or is pressed before the count has changed. If it's wrong, positions are off by up to the slack until the next visit, which reports that as ticks gained or lost.
 - **Should one tick at the far side of the switch count as gained or lost?** If the slack isn't a whole number of ticks, a sound encoder can show either of two counts there, and both are accepted. So a real tick can go unreported until a visit in the homing direction. A first visit from that side, or the first after a doubtful step, has to guess between the two, and a correction there does too. If the guess is wrong, the count is a tick off until a visit in the homing direction reports that tick.
@@ -25,7 +25,7 @@
 - Gears don't change the direction. Only `reversed` does.
 - "Gained" means that the counter read higher than it should at home, and "lost" lower, even on a reversed counter.
 - The report lists only the first doubtful step of each uncertain stretch. The position log marks them all.
-- A doubtful step that ends at home is a visit, so its row is certain, and its event is, for example, `ambiguous gap then home`.
+- A doubtful step that ends at home is a visit, so its row is certain, and its event is, for example, `ambiguous gap then home`. If the switch was pressed before it too, and the counter reads the same, the joint is taken to have been parked, and keeps its count and its slack.
 - Both files have to be UTF-8, even in their comments.
 - A setting that's missing, or numbers with too many digits, are blamed on the `joint` line.
 - The log's columns may come in any order and in either case. Other columns, blank lines and spaces around a cell are ignored.

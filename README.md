@@ -43,7 +43,7 @@ The log of counts is a CSV file with the columns `time` (in seconds), `joint`, `
     0.0,lift,0,,0.000000,mm,certain,home
     0.5,shoulder,1005,forward,26.000000,deg,certain,
 
-- `ticks` is the unwrapped count, measured from home. Each visit home corrects it.
+- `ticks` is the unwrapped count, measured from home. Each arrival home corrects it.
 - `slack` is the way that the slack is taken up: `forward`, `backward`, or `loose` while the motor is crossing it. It's empty for a joint with no slack.
 - `status` is `certain` after a visit home. It's `uncertain` from a doubtful step until the next visit. A joint that has had neither is `unhomed`, and is shown as if the log began at home.
 - `event` marks a visit `home`, or a doubtful step. That's an `ambiguous gap` if the speed limit leaves several possible numbers of wraps, and `too fast` if it leaves none. No wrap is inferred across either.
@@ -58,8 +58,8 @@ For each step from one sample to the next:
 - A step is trusted exactly when the speed limit leaves one possibility, and no wrap is inferred otherwise.
 - If the joint kept to the top speed that you gave, and the encoder missed nothing, a trusted step is the number of ticks that really passed, and no step is called too fast. The motor may stop anywhere between two ticks.
 - After a doubtful step, a joint is uncertain until a sample has the switch pressed.
-- In a trusted step, slack never moves the joint against the motor or further than it, and holds it back by no more than the slack. A doubtful step sets it to the homing direction.
-- A visit home leaves the slack alone, unless it was only assumed and the counts allow it to be taken up on just one side. Then it's set to that side.
+- In a trusted step, slack never moves the joint against the motor or further than it, and holds it back by no more than the slack. A doubtful step sets it to the homing direction, unless the joint is parked at home.
+- A visit after a trusted step leaves the slack alone, unless it was only assumed and the counts allow it to be taken up on just one side. Then it's set to that side.
 - If the position was less than a tick from the real joint's and the count is true, it still is after the motor has turned.
 - A joint refuses a sample only if its count is out of range, its time runs backward, or the unwrapped count outgrows 64 bits. That mistake gets the row's line, and no row changes another joint.
 
@@ -67,7 +67,8 @@ About positions and home:
 - Equal unwrapped counts, with the slack taken up the same way, give equal positions. That's home plus so many ticks, less the slack if it's taken up against the homing direction.
 - A joint's first sample has a count of 0 and is at home's position, whatever the counter reads.
 - Each arrival at the switch is a visit. A switch that stays pressed is another only after a doubtful step.
-- A visit puts the joint less than a tick from home, and exactly there if the slack is taken up in the homing direction.
+- A joint that's parked on its switch keeps its position through any pause in the log, if the counter reads the same afterward.
+- Any other visit puts the joint less than a tick from home, and exactly there if the slack is taken up in the homing direction.
 - Ticks gained or lost are measured exactly when every step since the last visit was trusted, and equal the correction to the count. There are none if the count already put the joint less than a tick from home.
 - Rounding to six places gives the nearest such number.
 

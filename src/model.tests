@@ -84,6 +84,7 @@ fn Model.shift_home(edit self) {
 // Returns the entry's line in the log of counts, and its row in the position log.
 fn Model.add(edit self, entry: Entry, line: Int) -> (Text, Text) {
   count = (@count + entry.change - 6).floor_mod(@build.counter_size())
+  parked = if @was_home and entry.is_home and count == @count { @mechanism } else { none }
   doubt = if @outcomes.is_empty() { none } else { @turn_to(count, entry.wait) }
   var status: Text = @outcomes.last()?.status else "unhomed", drift: Int? = none
   var events = List<Text>()
@@ -98,6 +99,7 @@ fn Model.add(edit self, entry: Entry, line: Int) -> (Text, Text) {
 
     // A trusted count that's less than a tick from home may be true.
     if status != "certain" or @mechanism.joint.abs() >= @build.tick() { @shift_home() }
+    @mechanism = parked else @mechanism
     (drift, status) = (counted - @ticks(), "certain")
     events.push("home")
   }

@@ -51,6 +51,11 @@ spec fn Joint.step(self, from: Sample, to: Sample) -> Step {
   @counter.step(from.count, to.count, @limit.reach(to.nanoseconds - from.nanoseconds))
 }
 
+// The switch is pressed, as it was at the last sample, and the counter hasn't changed.
+fn Tracker.is_parked(self, sample: Sample) -> Bool {
+  @last is some(last) and last.is_home and sample.is_home and last.count == sample.count
+}
+
 fn Tracker.step_to(self, sample: Sample) -> Step {
   claim succeeds
     == (@joint.counter.has(sample.count)
@@ -64,6 +69,9 @@ fn Tracker.step_to(self, sample: Sample) -> Step {
 }
 
 pub fn Tracker.add(edit self, sample: Sample) -> Reading {
+  spec reads_as_parked =
+    sample.is_home and (old @last)?.is_home == true and (old @last)?.count == sample.count
+
   claim if fails {
     identical(self, old self)
   } else {
@@ -124,7 +132,7 @@ pub fn Tracker.add(edit self, sample: Sample) -> Reading {
 
   // After a doubtful step, the slack is assumed to be taken up in the homing direction. A visit
   // leaves it as the motor took it up, unless it was assumed and the counts allow only one side.
-  claim if succeeds and old @last is some(last) {
+  claim if succeeds and old @last is some(last) and not reads_as_parked {
     move = @joint.step(last, sample).move
     followed = @joint.drive.moved(old @pose, move).play
     result.pose.play
@@ -154,8 +162,9 @@ pub fn Tracker.add(edit self, sample: Sample) -> Reading {
       == (sample.is_home and ((old @last)?.is_home != true or result.doubt is not none))
   }
 
-  // A visit leaves a trusted count alone if it may be true. Any other count is set to home's.
-  claim if succeeds and result.visit is some(visit) {
+  // A visit leaves a trusted count alone if it may be true. Any other count is set to home's,
+  // unless the joint was parked there.
+  claim if succeeds and result.visit is some(visit) and not reads_as_parked {
     if visit is :measured(drift)
         and old @last is some(last)
         and @joint.drive.may_be_home(
@@ -168,7 +177,7 @@ pub fn Tracker.add(edit self, sample: Sample) -> Reading {
   }
 
   // So it puts the joint less than a tick from home, and exactly there in the homing direction.
-  claim if succeeds and result.visit is not none {
+  claim if succeeds and result.visit is not none and not reads_as_parked {
     error = @joint.drive.position(result.pose) - @joint.drive.home
     error.abs() < @joint.drive.tick.abs()
       and (error == 0 or result.pose.play != @joint.drive.homing_play())
@@ -201,7 +210,14 @@ pub fn Tracker.add(edit self, sample: Sample) -> Reading {
 
     // The joint had to move to reach the switch, which may show that the assumed play was wrong.
     play = @joint.drive.moving_play(plays) else pose.play
-    home = if may_be_true { pose } else { @joint.drive.at_home(play) }
+    home = if @is_parked(sample) {
+      @pose
+    } else if may_be_true {
+      pose
+    } else {
+      @joint.drive.at_home(play)
+    }
+
     visit = if status == :certain { :measured(i128(pose.ticks) - home.ticks) } else { :unmeasured }
     (pose, plays, status) = (home, PlayRange.only(home.play), :certain)
   }
