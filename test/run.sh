@@ -30,5 +30,9 @@ diff positions.csv out
 expect_exit 2 "$PROGRAM" "$example/robot.txt" missing
 expect_text err 'no such file or folder'
 
+# A report that can't be written is a failure, whichever stream it goes to.
+expect_exit 2 sh -c '"$@" > /dev/full' sh "$PROGRAM" "$example/robot.txt" "$example/counts.csv" -o p
+expect_exit 2 sh -c '"$@" 2> /dev/full' sh "$PROGRAM" "$example/robot.txt" "$example/counts.csv"
+
 expect_exit 0 "$PROGRAM" --help
 expect_text out usage
