@@ -30,5 +30,6 @@
 - A setting that's missing, or numbers with too many digits, are blamed on the `joint` line.
 - The log's columns may come in any order and in either case. Other columns, blank lines and spaces around a cell are ignored.
 - The first mistake ends the run, with no report. `--out` then keeps its old contents, but rows that were already printed stay printed. `--out` can't name an input.
+- The report is written last. If that fails, the exit code is 2, though the position log is complete.
 - Nothing is approximated to make it fit. Counts and unwrapped counts have to fit in 64 signed bits, and a joint is refused if its numbers over a common denominator need more than about 18 digits for a tick, the slack or the speed, or 30 for home.
 - Positions in degrees aren't reduced to one turn.

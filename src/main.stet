@@ -30,6 +30,12 @@ fn refuse_to_replace(input: Path, out: Path) {
   if io.is_same_file(out, input) { fail Failure.bad_file("--out would replace an input") }
 }
 
+// The report keeps out of the position log's way.
+fn print_report(report: Str, is_log_on_stdout: Bool) {
+  if not is_log_on_stdout { return io.write_stdout(report) }
+  if Stderr.write(report) is :failed(_) { fail Failure.bad_file("the report couldn't be written") }
+}
+
 fn run(options: Options) {
   // Nothing is saved until it's known not to be one of the inputs.
   claim before io.save_or_print(saved, _) {
@@ -60,9 +66,7 @@ fn run(options: Options) {
     fail mistake_in(options.log, mistake)
   }
 
-  // The report keeps out of the position log's way.
-  report = conversion.report()
-  if options.out is none { io.print_error(report.trim_end()) } else { io.write_stdout(report) }
+  print_report(conversion.report(), is_log_on_stdout: options.out is none)
 }
 
 fn report_error(exit_code: u8, message: Str) -> u8 {
