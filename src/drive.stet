@@ -90,9 +90,20 @@ pub fn PlayRange.only(play: SlackParts) -> PlayRange { PlayRange { least: play, 
 
 pub fn PlayRange.has(self, play: SlackParts) -> Bool { @least <= play <= @most }
 
-pub fn Drive.any_play(self) -> PlayRange { PlayRange { least: 0, most: @slack } }
+pub fn Drive.any_play(self) -> PlayRange {
+  claim every play: SlackParts { result.has(play) == (play <= @slack) }
+
+  PlayRange { least: 0, most: @slack }
+}
 
 pub fn Drive.plays_after(self, plays: PlayRange, move: Move) -> PlayRange {
+  // The range is no wider than it has to be, and no play that was possible is lost.
+  claim every play: SlackParts {
+    if result.has(play) {
+      @play_after(plays.least, move) <= play <= @play_after(plays.most, move)
+    }
+  }
+
   claim every play: SlackParts {
     if plays.has(play) { result.has(@play_after(play, move)) }
   }

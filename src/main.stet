@@ -16,8 +16,9 @@ data Options {
 
 Options is cli.Cli { robot as "ROBOT", log as "LOG", out as "-o --out FILE" }
 
-// The only way that a file is changed is by a save, which is all or nothing.
+// The only way that a file is changed is by a save in `run`, which is all or nothing.
 claim never uses files except [files.read, io.save_or_print]
+claim never uses files except [files.read, run]
 
 // Each holds the message for the user.
 type Failure = mistake(Text) | bad_file(Text)
