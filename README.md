@@ -60,7 +60,7 @@ For each step from one sample to the next:
 - After a doubtful step, a joint is uncertain until a sample has the switch pressed.
 - In a trusted step, slack never moves the joint against the motor or further than it, and holds it back by no more than the slack. A doubtful step sets it to the homing direction, unless the joint is parked at home.
 - A visit after a trusted step leaves the slack alone, unless it was only assumed and the counts allow it to be taken up on just one side. Then it's set to that side.
-- If the position was less than a tick from the real joint's and the count is true, it still is after the motor has turned.
+- If the position was less than a tick from the real joint's and the count is true, it still is after the motor has turned one way.
 - A joint refuses a sample only if its count is out of range, its time runs backward, or the unwrapped count outgrows 64 bits. That mistake gets the row's line, and no row changes another joint.
 
 About positions and home:
@@ -76,13 +76,13 @@ About your files:
 - The only change to any file is the save of the position log, and that comes after both inputs have been found to be other files.
 
 ## Where the proofs stop
-They're about numbers that have already been read, and end before those are written. They take one step at a time, so a whole run is only tested. They take the switch to be a point, and the slack to be as assumed at the start and after a doubtful step (see [NOTES.md](NOTES.md)).
+They're about numbers that have already been read, and end before those are written. They take one step at a time, so a whole run is only tested. They take the switch to be a point, the motor not to reverse between two samples, and the slack to be as assumed at the start and after a doubtful step until the counts or an arrival settle it (see [NOTES.md](NOTES.md)).
 
 **Checked as it runs:** that a count is in its counter's range, that time doesn't run backward, and that nothing is left over when a fraction is reduced, since the library's greatest common divisor isn't proved.
 
 **Only tested:**
-- Reading both files, accepting every joint whose numbers fit, and writing the position log and the report. They're compared with a plain model, for two drawn joints with every kind of stage and unit, in both notations.
-- That certain positions are true over a whole run, and that ticks which were really gained or lost are reported. A simulated robot stops between ticks, and reaches home from either side, even just after a gap or the start of the log.
+- Reading both files, accepting every joint whose numbers fit, handing each sample to its joint, and writing the position log and the report. They're compared with a plain model, for two drawn joints with every kind of stage and unit, in both notations.
+- That certain positions are true over a whole run, and that ticks which were really gained or lost are reported. A simulated robot stops between ticks, and reaches home from either side, even just after a gap or the start of the log. It keeps within the assumptions above.
 - That the line given for a mistake is the right one. The example's files are damaged at every byte.
 - That a save is all or nothing, through kills, power cuts and a failing disk.
-- That the built program stays exact over a million samples.
+- That the built program stays exact over a million samples, and exits with 2 if its report can't be written.
