@@ -1,27 +1,26 @@
 # Notes
 
 ## Open questions
-- **Is the home switch a point?** The spec gives it no width, so a sample with the switch pressed is taken to be exactly at home when it's the first of a run of such samples, or the first after a doubtful step that changed the count. A wide switch that's met from both sides, or one that's sampled late, shows up as ticks gained or lost. A joint that's sampled 4 ticks past the edge is said to have lost 4, and its positions are 4 off, though marked certain, until the next visit. The alternative is a setting for the switch's width, within which a count is left alone.
-- **Should a visit home correct the count, or only report on it?** It corrects it. So "unwrapped count" means ticks from home, and lost ticks spoil positions only until the next visit.
-- **Which way is the slack taken up when the counts can't say,** at the start of a log and after a doubtful step? It's assumed to be the way that the joint homes. That stands if the switch is already pressed there, or is pressed before the count has changed. If it's wrong, positions are marked certain but are off by up to the slack until the next visit, which reports that as ticks gained or lost. The alternative is for that visit to say "can't tell" of anything within the slack, even in a log that begins just after homing.
-- **May the motor reverse between two samples?** It's taken not to. With a 32-bit counter, even a pause of a minute is a trusted step. If the joint overshoots the switch and homes in that time, its count is true but the slack is put on the wrong side. That visit then reports the slack as ticks gained or lost and miscorrects the count, and the next one undoes it. The alternative is to doubt the slack after any step with time enough to reverse.
-- **What if a trusted count says that the slack is still loose as the joint reaches the switch?** The slack is left loose, since a switch may bounce or be sampled late. If the encoder really missed ticks while crossing the slack, only some are reported at this visit and the rest at the next, and positions in between are off by the rest. The alternative is to take up the slack at every arrival, which would blame a bounce on the encoder.
-- **Should one tick at the far side of the switch count as gained or lost?** If the slack isn't a whole number of ticks, a sound encoder can show either of two counts there, and both are accepted. So a real tick can go unreported until a visit in the homing direction. A first visit from that side, or the first after a doubtful step, has to guess between the two, and a correction there does too. If the guess is wrong, the count is a tick off until a visit in the homing direction reports that tick. The alternative is to report "0 or 1" at such visits.
-- **What if the speed limit leaves no possibility at all?** The sample is marked `too fast`, and is treated like an ambiguous gap.
+None.
 
 ## Rules that must always hold
 1. The same unwrapped count, with the slack taken up the same way, always gives me exactly the same position.
 2. A wrap is inferred only when the speed limit leaves one possibility.
-3. If my joint kept to its top speed, a count that's trusted is the true one.
+3. If my joint kept to its top speed, a count that's trusted is the true one. With a `switch` line, it starts from where a visit placed it, which is within that visit's window.
 4. After an ambiguous gap, positions stay marked uncertain until the joint returns home.
 5. Slack only holds a joint back. It never moves it against the motor, or further than the motor went.
 6. Ticks are reported as gained or lost only when every step between the two visits home was trusted.
 7. A mistake in my files is refused with its line, and a failed run never spoils my files.
+8. With a `switch` line, what was really gained or lost lies within what the report says, so a sound encoder is never blamed. That's provided the switch is as I described, the joint kept to its top speed and arrived the way that its count last changed, the motor didn't reverse between samples, and no tick was miscounted in a step of arrival.
+9. On the same terms, a visit never changes a true count.
+10. A joint with no `switch` line gets exactly the answers that it got before there was such a setting.
 
 ## Other rules
 - A speed limit is rounded up to a whole tick, since a motor that's about to tick needs only part of one. A limit in deg/s or mm/s also lets the motor cross the slack at no cost in time. One in motor_rpm doesn't.
-- A trusted count that puts the joint less than a tick from home is left alone, with no ticks gained or lost, since the motor may rest between two ticks. Any other count is corrected to the one that's nearest home.
-- A joint has to move to reach its switch. So if the slack was only assumed, and the counts since then allow it to be taken up on just one side, the visit takes that side.
+- If the speed limit leaves no possibility at all, the sample is `too fast`, and is treated like an ambiguous gap.
+- The motor is taken not to reverse between two samples, however far apart they are. If it does, the count is still true, but the slack may be put on the wrong side, and a visit may report that as ticks gained or lost.
+- At the start of a log and after a doubtful step, the slack is assumed to be taken up the way that the joint homes. That stands if the switch is pressed before the count has changed. If it's wrong, certain positions are off by up to the slack.
+- A visit corrects the count, and doesn't only report on it. So lost ticks spoil positions only until the next visit, and the position may jump either way there.
 - Times are taken as true, to the nearest nanosecond, and have to be within 292 years of 0. A joint's times may repeat but not go back. Different joints' rows may come in any order.
 - Gears don't change the direction. Only `reversed` does.
 - "Gained" means that the counter read higher than it should at home, and "lost" lower, even on a reversed counter.
@@ -32,5 +31,21 @@
 - The log's columns may come in any order and in either case. Other columns, blank lines and spaces around a cell are ignored, but a space outside a cell's quotes is refused.
 - The first mistake ends the run, with no report. `--out` then keeps its old contents, but rows that were already printed stay printed. `--out` can't name an input.
 - The report is written last. If that fails, the exit code is 2, though the position log is complete.
-- Nothing is approximated to make it fit. Counts and unwrapped counts have to fit in 64 signed bits, and a joint is refused if its numbers over a common denominator need more than about 18 digits for a tick, the slack or the speed, or 30 for home.
+- Nothing is approximated to make it fit. Counts and unwrapped counts have to fit in 64 signed bits, and a joint is refused if its numbers over a common denominator need more than about 18 digits for a tick, the slack, the switch's width or the speed, or 30 for home.
 - Positions in degrees aren't reduced to one turn.
+
+### With a `switch` line
+- The switch is pressed from home to its width beyond home in the homing direction, both edges included. A width that isn't above 0, a wrong unit or a repeat is refused with its line.
+- A pressed sample is a visit if the joint was unhomed or uncertain, or the step was doubtful. Otherwise it's one only if the position has both risen and fallen since the last pressed sample, counting this step before any correction. Leaving the switch measures nothing.
+- The joint came the way that its count last changed, and the visit takes the slack up that way. It's between the edge that it meets first that way and this step's ticks past that edge, but not beyond the other edge. If no trusted step has changed the count since the start or the last doubtful step, it's anywhere on the switch with any slack. The *window* is the counts that this allows, rounded outward to whole ticks, and its size is its highest count less its lowest.
+- A visit keeps a count that's in the window. Otherwise a trusted count moves to the window's nearer end, and any other becomes the window's count nearest 0. A parked joint keeps its count, even outside the window.
+- A first visit, or the first after a doubtful step, becomes the *reference*, and gives its window's size. "Can't tell" is since the last visit.
+- Any other visit is compared with the reference, and is "since" that one. The possible gains are any count in the reference's window, shifted by the ticks counted since without corrections, less any count in this visit's window. If they include 0, the report gives the largest gain or loss possible, even if that's "to within 0 ticks". Otherwise it gives their range, the smaller amount first, or their one number.
+- That visit then becomes the reference only if it found ticks gained or lost, or its window is strictly smaller.
+
+### Without one
+- The switch is a point. A pressed sample is taken to be exactly at home if it's the first of a run of them, or the first after a doubtful step that changed the count. So a switch that's wide, bounces or is sampled late shows up as ticks gained or lost, and so does a slack that was wrongly assumed.
+- A trusted count that puts the joint less than a tick from home is left alone, with no ticks gained or lost, since the motor may rest between two ticks. Any other count is corrected to the one that's nearest home.
+- So if the slack isn't a whole number of ticks, either of two counts is accepted at the far side of the switch, and a real tick can go unreported there. A visit that sets the count from that side has to guess between the two. If it's wrong, the next visit in the homing direction reports that tick.
+- A joint has to move to reach its switch. So if the slack was only assumed, and the counts since then allow it to be taken up on just one side, the visit takes that side.
+- If a trusted count says that the slack is still loose at the switch, it's left loose. Ticks that were missed while crossing the slack are then reported partly at this visit, and partly at the next.
