@@ -1,6 +1,6 @@
 // A joint in its builder's terms, and the exact whole numbers that the tracker needs from those.
 import ./counter { Counter, Motion, Nanoseconds, Rate, SpeedLimit, Term }
-import ./drive { Direction, Drive, HomeParts, PartsPerUnit, SlackParts, TickParts }
+import ./drive { Direction, Drive, HomeParts, PartsPerUnit, SlackParts, TickParts, WidthParts }
 import ./fraction { Fraction, over_common_denominator }
 import ./ratio { Ratio, ratio }
 import ./tracker { Joint, Unit }
@@ -35,6 +35,7 @@ pub data Design {
   slack: SlackSize,
   home: Fraction,
   homing: Direction,
+  switch_width: Fraction? = none,
 }
 
 // How many times the last shaft turns for each turn of the motor.
@@ -91,6 +92,11 @@ spec fn Design.has_drive(self, drive: Drive) -> Bool {
     and ratio(drive.slack, drive.parts_per_unit).equals(@true_slack())
     and ratio(drive.home, drive.parts_per_unit).equals(@home.value())
     and drive.homing == @homing
+    and match (drive.switch_width, @switch_width) {
+      (some(parts), some(width)) => ratio(parts, drive.parts_per_unit).equals(width.value())
+      (none, none) => true
+      else => false
+    }
 }
 
 // The limit is the design's top speed, and is neither looser nor tighter.
@@ -142,13 +148,15 @@ fn Design.drive(self) -> Drive? {
   claim if result is some(drive) { @has_drive(drive) }
 
   signed_tick = @tick().mul(Fraction(if @is_reversed { -1 } else { 1 }))
-  (parts, per_unit) = try over_common_denominator([signed_tick, @slack_at_joint(), @home])
+  width = @switch_width else Fraction(0)
+  (parts, per_unit) = try over_common_denominator([signed_tick, @slack_at_joint(), @home, width])
   Drive {
     parts_per_unit: try PartsPerUnit.of(per_unit),
     tick: try TickParts.of(parts[0]),
     slack: try SlackParts.of(parts[1]),
     home: try HomeParts.of(parts[2]),
     homing: @homing,
+    switch_width: if @switch_width is none { none } else { try WidthParts.of(parts[3]) },
   }
 }
 

@@ -23,6 +23,11 @@ test "the tick, the slack and home are whole numbers of parts" {
     == Drive { parts_per_unit: 125, tick: -9, slack: 27, home: -1250, homing: :backward }
 }
 
+test "so is the switch's width" {
+  drive = Design { ..elbow(), switch_width: Fraction(2, 3) }.drive()
+  expect (drive?.parts_per_unit, drive?.tick, drive?.switch_width) == (1500, 108, 1000)
+}
+
 test "the slack adds to a joint's speed limit, but not to a motor's" {
   expect reach_in_a_second(elbow()) == 1254
   expect reach_in_a_second(Design { ..elbow(), top_speed: :motor_rpm(Fraction(75)) }) == 1250
@@ -30,4 +35,5 @@ test "the slack adds to a joint's speed limit, but not to a motor's" {
 
 test "numbers that can't be held exactly are refused" {
   expect Design { ..elbow(), home: Fraction(1, 1 << 110) }.joint() is none
+  expect Design { ..elbow(), switch_width: Fraction(1 << 60) }.joint() is none
 }

@@ -12,6 +12,7 @@ pub type Slack = forward | backward | loose | absent
 
 pub type TickParts = Int where -(1 << 60) <= it <= 1 << 60 and it != 0
 pub type SlackParts = Int where it >= 0
+pub type WidthParts = Int where it > 0
 pub type HomeParts = i128 where -(1 << 100) <= it <= 1 << 100
 pub type PartsPerUnit = i128 where 1 <= it <= 1 << 100
 
@@ -21,6 +22,7 @@ pub data Drive {
   slack: SlackParts,
   home: HomeParts,
   homing: Direction,
+  switch_width: WidthParts? = none,  // the switch is a point if it has none
 }
 
 // `ticks` is the unwrapped count. It's 0 at home, with the slack taken up in the homing direction.

@@ -19,6 +19,7 @@ table Keyword | is_stage: Bool | form: Str {
   top_speed   | false          | "top_speed N deg/s|mm/s|motor_rpm"
   slack       | false          | "slack N deg|mm|ticks"
   home        | false          | "home N deg|mm [moving forward|backward]"
+  switch      | false          | "switch WIDTH deg|mm"
 }
 
 // A line that isn't blank, with the words that follow its keyword.
@@ -122,6 +123,12 @@ fn Line.home(self, unit: Unit) -> (Fraction, Direction) {
   (@decimal(position), homing)
 }
 
+fn Line.switch_width(self, unit: Unit) -> Fraction {
+  [width, written_unit] = @words else fail @malformed()
+  @check_unit(written_unit, unit.name)
+  @positive(width)
+}
+
 // A `joint` line, and the settings under it.
 type Section { heading: Line, lines: List<Line> = [] }
 
@@ -168,6 +175,7 @@ fn Section.design(self) -> Design {
     slack: if @find(:slack) is some(line) { line.slack(unit) } else { :ticks(Fraction(0)) },
     home,
     homing,
+    switch_width: if @find(:switch) is some(line) { line.switch_width(unit) } else { none },
   }
 }
 

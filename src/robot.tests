@@ -23,6 +23,7 @@ test "stages multiply" {
 
 test "every setting is read, in any order, among comments" {
   text = "\u{feff}# arm\r\njoint z # lift\r\n\thome -1.5 mm moving forward\r\nslack 0.1 mm\r\n\r\n"
+    + "switch 0.3 mm\r\n"
     + "top_speed 20 mm/s\r\nscrew 2 mm\r\ncounter -128..127 reversed\r\nencoder 48 ticks/turn"
   expect read_sections(text)[0].design() == Design {
     name: "z",
@@ -35,6 +36,7 @@ test "every setting is read, in any order, among comments" {
     slack: :at_joint(Fraction(1, 10)),
     home: Fraction(-3, 2),
     homing: :forward,
+    switch_width: Fraction(3, 10),
   }
 }
 
@@ -42,6 +44,8 @@ test "by default there's no slack, and home is 0 and is reached backward" {
   design = design_of("top_speed 1 deg/s")
   expect (design.slack, design.home, design.homing) == (:ticks(Fraction(0)), Fraction(0), :backward)
 }
+
+expect design_of("top_speed 1 deg/s").switch_width is none
 
 test "a mistake in a setting names its line" {
   for (settings, expected) in [
@@ -53,6 +57,13 @@ test "a mistake in a setting names its line" {
     ("slack -1 deg", "5: the slack can't be negative"),
     ("slack 1 mm", "5: this joint needs `deg` here, and not `mm`"),
     ("home 0 deg moving up", "5: expected `home N deg|mm [moving forward|backward]`"),
+    ("switch 0 deg", "5: `0` has to be more than 0"),
+    ("switch -2 deg", "5: `-2` has to be more than 0"),
+    ("switch 2 mm", "5: this joint needs `deg` here, and not `mm`"),
+    ("switch 2 ticks", "5: this joint needs `deg` here, and not `ticks`"),
+    ("switch 2 deg\nscrew 2 mm", "5: this joint needs `mm` here, and not `deg`"),
+    ("switch 2", "5: expected `switch WIDTH deg|mm`"),
+    ("switch 2 deg\nswitch 2 deg", "6: `switch` was already given on line 5"),
     ("counter 0..9", "5: `counter` was already given on line 3"),
     ("home 1e-40 deg", "1: this joint's numbers have too many digits to stay exact"),
     ("{start}top_speed 1 deg/s", "5: there's already a joint named `a`"),
