@@ -1,4 +1,4 @@
-// Works out where a joint can be as it arrives on a home switch that has a width.
+// Places a joint on a home switch that has a width, and compares its visits.
 import ./counter { Move }
 import ./drive { Direction, Drive, PlayRange, WidthParts }
 
@@ -42,4 +42,51 @@ pub fn window(drive: Drive, width: WidthParts, heading: Direction?, move: Move) 
     low - plays.most + drive.homing_play(),
     high - plays.least + drive.homing_play(),
   )
+}
+
+// A visit that has no reference is `placed` within a window of this size. Any other is `compared`,
+// and `gains` are the ticks that the count may have gained, or lost if they're negative.
+pub type Finding = placed(size: i128) | compared(gains: Span, is_new_reference: Bool)
+
+// What trusted steps have shown. It starts afresh after a doubtful one.
+pub data Watch {
+  heading: Direction? = none,  // the way that the count last changed
+  has_risen: Bool = false,     // since the last pressed sample
+  has_fallen: Bool = false,
+  reference: Span? = none,  // its window, shifted by the ticks that were counted since
+}
+
+// Follows a trusted step of `move` ticks, in which the position rose by `rise` parts.
+pub fn Watch.follow(edit self, drive: Drive, move: Move, rise: i128) {
+  if move != 0 {
+    @heading = if move * drive.tick > 0 { :forward } else { :backward }
+  }
+
+  if rise > 0 { @has_risen = true }
+  if rise < 0 { @has_fallen = true }
+  if @reference is some(span) {
+    @reference = Span { low: span.low + move, high: span.high + move }
+  }
+}
+
+// Notes a pressed sample, and returns whether it's a visit. A joint that hasn't turned back since
+// the last one is still passing over the switch, which may have bounced.
+pub fn Watch.press(edit self) -> Bool {
+  is_visit = @reference is none or (@has_risen and @has_fallen)
+  (@has_risen, @has_fallen) = (false, false)
+  is_visit
+}
+
+// Compares a visit's window with the reference. That's kept if it may still be right and is no
+// looser, so that a slow creep adds up until it shows.
+pub fn Watch.visit(edit self, found: Span) -> Finding {
+  reference = @reference else {
+    @reference = found
+    return :placed(found.size())
+  }
+
+  gains = Span { low: reference.low - found.high, high: reference.high - found.low }
+  is_new_reference = not gains.has(0) or found.size() < reference.size()
+  if is_new_reference { @reference = found }
+  :compared(gains, is_new_reference)
 }

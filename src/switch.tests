@@ -37,3 +37,54 @@ test "a reversed counter mirrors the window" {
   expect ends(Drive { ..arm, tick: -10 }, :backward, 4) == (0, 4)
   expect ends(Drive { ..arm, tick: -10 }, :forward, -3, width: 95) == (4, 8)
 }
+
+fn span(low: i128, high: i128) -> Span { Span { low, high } }
+
+test "a press is a visit at first, and then only once the joint has risen and fallen" {
+  var watch = Watch {}
+  expect watch.press()
+  _ = watch.visit(span(-4, 0))
+  watch.follow(arm, -5, rise: -50)
+  expect not watch.press()
+
+  // The fall was before the last press, and crossing the slack isn't a fall.
+  watch.follow(arm, 9, rise: 70)
+  watch.follow(arm, -1, rise: 0)
+  expect not watch.press()
+  watch.follow(arm, -9, rise: -80)
+  watch.follow(arm, 3, rise: 10)
+  expect watch.press()
+}
+
+test "the heading is the way that the count last changed, even within the slack" {
+  var watch = Watch {}
+  headings = [0, 9, -1, 0].map(move => {
+    watch.follow(Drive { ..arm, tick: -10 }, move, rise: 0)
+    watch.heading
+  })
+
+  expect headings == [none, :backward, :forward, :forward]
+}
+
+test "a slow creep adds up until it shows" {
+  var watch = Watch {}
+  expect watch.visit(span(-2, 0)) == :placed(2)
+  findings = [1, 1, 1, 0].map(move => {
+    watch.follow(arm, move, rise: 0)
+    watch.visit(span(-2, 0))
+  })
+
+  expect findings == [
+    :compared(span(-1, 3), false),
+    :compared(span(0, 4), false),
+    :compared(span(1, 5), true),
+    :compared(span(-2, 2), false),
+  ]
+}
+
+test "a smaller window becomes the reference" {
+  var watch = Watch { reference: span(-4, 0) }
+  expect watch.visit(span(-5, 0)) == :compared(span(-4, 5), false)
+  expect watch.visit(span(-3, 0)) == :compared(span(-4, 3), true)
+  expect watch.reference == span(-3, 0)
+}
