@@ -34,13 +34,15 @@ pub data CountOverflow {}
 
 pub fn Drive.allows(self, pose: Pose) -> Bool { pose.play <= @slack }
 
-// The play that's left once the joint has moved in its homing direction.
-pub fn Drive.homing_play(self) -> SlackParts {
-  match @homing {
+// The play that's left once the joint has moved this way.
+pub fn Drive.play_moving(self, direction: Direction) -> SlackParts {
+  match direction {
     :forward => 0
     :backward => @slack
   }
 }
+
+pub fn Drive.homing_play(self) -> SlackParts { @play_moving(@homing) }
 
 pub fn Drive.position(self, pose: Pose) -> i128 {
   @home + i128(pose.ticks) * @tick + pose.play - @homing_play()

@@ -52,9 +52,11 @@ const report_text = """
 
   """
 
-fn with_tool(scene: fn()) {
-  scenarios.run(main, autostart: false, files: [("robot", description), ("log", counts)], scene)
+fn with_files(robot_text: Str, log: Str, scene: fn()) {
+  scenarios.run(main, autostart: false, files: [("robot", robot_text), ("log", log)], scene)
 }
+
+fn with_tool(scene: fn()) { with_files(description, counts, scene) }
 
 fn refusal(exit_code: Int, message: Str) -> CommandResult {
   CommandResult { exit_code, stderr: "unwind: {message}\n" }
@@ -144,5 +146,207 @@ test "whatever fails, the saved log is the old one or the new one" with scenario
   with_tool(() => {
     write_file("out", "old")
     check_all_or_nothing("robot log -o out")
+  })
+}
+
+const wide_arm = """
+  joint arm
+    encoder 360 ticks/turn
+    counter 0..255
+    top_speed 60 deg/s
+    slack 2 deg
+    home 0 deg moving backward
+    switch 10 deg
+  """
+
+fn check_wide_arm(log: Str, stdout: Str, stderr: Str) {
+  with_files(wide_arm, log, () => {
+    expect run_command("robot log") == CommandResult { stdout, stderr }
+    expect run_command("robot log --out out") == CommandResult { stdout: stderr }
+  })
+}
+
+test "a wide switch that bounces or is sampled late blames nothing on the encoder" with scenarios {
+  log = """
+    time,joint,count,home
+    0,arm,120,0
+    1,arm,103,0
+    2,arm,99,1
+    3,arm,97,0
+    4,arm,95,1
+    5,arm,80,0
+    6,arm,88,0
+    7,arm,94,1
+    8,arm,130,0
+    9,arm,101,0
+    10,arm,100,1
+    11,arm,130,0
+    12,arm,92,1
+    """
+  rows = """
+    time,joint,ticks,slack,position,unit,status,event
+    0,arm,0,backward,0.000000,deg,unhomed,
+    1,arm,-17,backward,-17.000000,deg,unhomed,
+    2,arm,0,backward,0.000000,deg,certain,home
+    3,arm,-2,backward,-2.000000,deg,certain,
+    4,arm,-4,backward,-4.000000,deg,certain,
+    5,arm,-19,backward,-19.000000,deg,certain,
+    6,arm,-11,forward,-13.000000,deg,certain,
+    7,arm,-5,forward,-7.000000,deg,certain,home
+    8,arm,31,forward,29.000000,deg,certain,
+    9,arm,2,backward,2.000000,deg,certain,
+    10,arm,0,backward,0.000000,deg,certain,home
+    11,arm,30,forward,28.000000,deg,certain,
+    12,arm,-8,backward,-8.000000,deg,certain,home
+
+    """
+  entries = """
+    arm (1 deg a tick): 13 samples, 0 uncertain, 2 unhomed
+      2 s (line 4): home, first visit, placed to within 4 ticks
+      7 s (line 9): home, no ticks gained or lost since 2 s, to within 7 ticks
+      10 s (line 12): home, no ticks gained or lost since 2 s, to within 3 ticks
+      12 s (line 14): home, no ticks gained or lost since 10 s, to within 9 ticks
+
+    """
+  check_wide_arm(log, rows, entries)
+}
+
+test "a wide switch shows a creep once it adds up, and moves the count into its window"
+    with scenarios {
+  log = """
+    time,joint,count,home
+    0,arm,110,0
+    1,arm,102,0
+    2,arm,99,1
+    3,arm,130,0
+    4,arm,100,0
+    5,arm,97,1
+    6,arm,130,0
+    7,arm,98,0
+    8,arm,95,1
+    9,arm,130,0
+    10,arm,108,0
+    11,arm,108,1
+    12,arm,130,0
+    13,arm,107,0
+    14,arm,107,1
+    """
+  rows = """
+    time,joint,ticks,slack,position,unit,status,event
+    0,arm,0,backward,0.000000,deg,unhomed,
+    1,arm,-8,backward,-8.000000,deg,unhomed,
+    2,arm,0,backward,0.000000,deg,certain,home
+    3,arm,31,forward,29.000000,deg,certain,
+    4,arm,1,backward,1.000000,deg,certain,
+    5,arm,-2,backward,-2.000000,deg,certain,home
+    6,arm,31,forward,29.000000,deg,certain,
+    7,arm,-1,backward,-1.000000,deg,certain,
+    8,arm,-3,backward,-3.000000,deg,certain,home
+    9,arm,32,forward,30.000000,deg,certain,
+    10,arm,10,backward,10.000000,deg,certain,
+    11,arm,0,backward,0.000000,deg,certain,home
+    12,arm,22,forward,20.000000,deg,certain,
+    13,arm,-1,backward,-1.000000,deg,certain,
+    14,arm,0,backward,0.000000,deg,certain,home
+
+    """
+  entries = """
+    arm (1 deg a tick): 15 samples, 0 uncertain, 2 unhomed
+      2 s (line 4): home, first visit, placed to within 3 ticks
+      5 s (line 7): home, no ticks gained or lost since 2 s, to within 5 ticks
+      8 s (line 10): home, lost 1 to 7 ticks (1.000000 to 7.000000 deg) since 2 s
+      11 s (line 13): home, gained 10 to 13 ticks (10.000000 to 13.000000 deg) since 8 s
+      14 s (line 16): home, lost 1 tick (1.000000 deg) since 11 s
+
+    """
+  check_wide_arm(log, rows, entries)
+}
+
+test "a wide switch places a joint afresh after each gap" with scenarios {
+  log = """
+    time,joint,count,home
+    0,arm,100,1
+    1,arm,95,1
+    9,arm,96,1
+    10,arm,130,0
+    11,arm,107,0
+    12,arm,105,1
+    20,arm,60,0
+    21,arm,63,1
+    30,arm,200,1
+    """
+  rows = """
+    time,joint,ticks,slack,position,unit,status,event
+    0,arm,0,backward,0.000000,deg,certain,home
+    1,arm,-5,backward,-5.000000,deg,certain,
+    9,arm,-4,backward,-4.000000,deg,certain,ambiguous gap then home
+    10,arm,30,forward,28.000000,deg,certain,
+    11,arm,7,backward,7.000000,deg,certain,
+    12,arm,0,backward,0.000000,deg,certain,home
+    20,arm,-45,backward,-45.000000,deg,uncertain,ambiguous gap
+    21,arm,-5,forward,-7.000000,deg,certain,home
+    30,arm,0,backward,0.000000,deg,certain,ambiguous gap then home
+
+    """
+  entries = """
+    arm (1 deg a tick): 9 samples, 1 uncertain, 0 unhomed
+      0 s (line 2): home, first visit, placed to within 12 ticks
+      9 s (line 4): ambiguous gap
+      9 s (line 4): home, can't tell what was gained or lost since 0 s, placed to within 12 ticks
+      12 s (line 7): home, no ticks gained or lost since 9 s, to within 13 ticks
+      20 s (line 8): ambiguous gap
+      21 s (line 9): home, can't tell what was gained or lost since 12 s, placed to within 3 ticks
+      30 s (line 10): ambiguous gap
+      30 s (line 10): home, can't tell what was gained or lost since 21 s, placed to within 12 ticks
+
+    """
+  check_wide_arm(log, rows, entries)
+}
+
+test "only the joint with a `switch` line gets ranges" with scenarios {
+  joints = """
+    joint lift
+      encoder 48 ticks/turn
+      counter -128..127 reversed
+      screw 2 mm
+      top_speed 300 motor_rpm
+      slack 0.1 mm
+      switch 0.3 mm
+      home 50 mm moving forward
+
+    joint wrist
+      encoder 360 ticks/turn
+      counter 0..255
+      top_speed 60 deg/s
+    """
+  log = """
+    time,joint,count,home
+    0,lift,110,0
+    0,wrist,10,1
+    0.1,lift,126,0
+    0.2,lift,-128,1
+    0.3,lift,-108,0
+    0.4,lift,-118,0
+    0.5,lift,-119,1
+    0.5,wrist,8,0
+    1,wrist,6,1
+    """
+  entries = """
+    lift (-1/24 mm a tick): 6 samples, 0 uncertain, 2 unhomed
+      0.2 s (line 5): home, first visit, placed to within 3 ticks
+      0.5 s (line 8): home, gained 4 to 8 ticks (1/6 to 1/3 mm) since 0.2 s
+    wrist (1 deg a tick): 3 samples, 0 uncertain, 0 unhomed
+      0 s (line 3): home, first visit
+      1 s (line 10): home, lost 4 ticks (4 deg) since 0 s
+
+    """
+  with_files(joints, log, () => {
+    expect run_command("robot log --out out --exact") == CommandResult { stdout: entries }
+  })
+}
+
+test "a switch with no width is refused with its line" with scenarios {
+  with_files(wide_arm.replace("switch 10", "switch 0"), counts, () => {
+    expect run_command("robot log") == refusal(1, "robot:7: `0` has to be more than 0")
   })
 }

@@ -1,6 +1,7 @@
 // Reports each joint's visits home, and where its positions became uncertain.
 import ./positions { Notation }
 import ./samples { Row }
+import ./switch { Span }
 import ./tracker { Joint, Reading, Visit }
 
 pub type JointReport {
@@ -9,25 +10,51 @@ pub type JointReport {
   unhomed: Int = 0,
   was_uncertain: Bool = false,
   last_visit_time: Text? = none,
+  reference_time: Text? = none,  // of the visit that the next is compared with
   entries: Text = "",
 }
 
 pub fn JointReport.new() -> JointReport { JointReport {} }
 
-fn drift_text(drift: i128, joint: Joint, notation: Notation) -> Text {
-  if drift == 0 { return "no ticks gained or lost" }
-  verb = if drift > 0 { "gained" } else { "lost" }
-  ticks = drift.abs()
-  noun = if ticks == 1 { "tick" } else { "ticks" }
-  distance = notation.distance(ticks * joint.drive.tick.abs(), joint.drive.parts_per_unit)
-  "{verb} {ticks} {noun} ({distance} {joint.unit.name})"
+fn ticks_text(ticks: i128) -> Text { "{ticks} {if ticks == 1 { "tick" } else { "ticks" }}" }
+
+fn gains_text(gains: Span, joint: Joint, notation: Notation) -> Text {
+  if gains.has(0) { return "no ticks gained or lost" }
+  (verb, least, most) = if gains.low > 0 {
+    ("gained", gains.low, gains.high)
+  } else {
+    ("lost", -gains.high, -gains.low)
+  }
+
+  (tick, per_unit) = (joint.drive.tick.abs(), joint.drive.parts_per_unit)
+  distance = "{notation.distance(most * tick, per_unit)} {joint.unit.name}"
+  if least == most { return "{verb} {ticks_text(most)} ({distance})" }
+  "{verb} {least} to {most} ticks ({notation.distance(least * tick, per_unit)} to {distance})"
+}
+
+fn JointReport.unmeasured_text(self) -> Text {
+  since = @last_visit_time else return "first visit"
+  "can't tell what was gained or lost since {since} s"
+}
+
+fn JointReport.measured_text(self, gains: Span, joint: Joint, notation: Notation) -> Text {
+  since = @reference_time else panic("a joint's first visit isn't measured")
+  "{gains_text(gains, joint, notation)} since {since} s"
 }
 
 fn JointReport.visit_text(self, visit: Visit, joint: Joint, notation: Notation) -> Text {
-  since = @last_visit_time else return "first visit"
   match visit {
-    :measured(drift) => "{drift_text(drift, joint, notation)} since {since} s"
-    :unmeasured => "can't tell what was gained or lost since {since} s"
+    :unmeasured => @unmeasured_text()
+    :measured(drift) => @measured_text(Span { low: drift, high: drift }, joint, notation)
+    :wide(:placed(size)) => "{@unmeasured_text()}, placed to within {ticks_text(size)}"
+    :wide(:compared(gains, _)) => {
+      text = @measured_text(gains, joint, notation)
+      if gains.has(0) {
+        "{text}, to within {ticks_text(max(-gains.low, gains.high))}"
+      } else {
+        text
+      }
+    }
   }
 }
 
@@ -50,6 +77,7 @@ pub fn JointReport.add(edit self, row: Row, reading: Reading, joint: Joint, nota
   if reading.visit is some(visit) {
     @add_entry(row, "home, {@visit_text(visit, joint, notation)}")
     @last_visit_time = row.time
+    if visit is not :wide(:compared(_, is_new_reference: false)) { @reference_time = row.time }
   }
 }
 

@@ -1,6 +1,7 @@
 // Follows one joint from sample to sample, and keeps track of what can be trusted.
-import ./counter { Counter, Doubt, SpeedLimit, Step }
-import ./drive { Drive, PlayRange, Pose }
+import ./counter { Counter, Doubt, Move, SpeedLimit, Step }
+import ./drive { Drive, PlayRange, Pose, WidthParts }
+import ./switch { Finding, Watch }
 
 pub type Unit = deg | mm
 
@@ -12,8 +13,9 @@ pub data Sample { nanoseconds: Int, count: Int, is_home: Bool }
 pub type Status = unhomed | certain | uncertain
 
 // A visit to the home switch. It's measured if every step since the last one was trusted, and then
-// `drift` is the ticks that the count has gained, or lost if it's negative.
-pub type Visit = measured(drift: i128) | unmeasured
+// `drift` is the ticks that the count has gained, or lost if it's negative. A switch that's `wide`
+// can only give a range.
+pub type Visit = measured(drift: i128) | unmeasured | wide(Finding)
 
 pub data Reading { pose: Pose, status: Status, doubt: Doubt?, visit: Visit? }
 
@@ -25,6 +27,7 @@ pub type Tracker {
   pose: Pose,
   plays: PlayRange,  // while this has several, the pose's play is only an assumption
   status: Status = :unhomed,
+  watch: Watch = Watch {},  // this is only used if the switch has a width
 }
   claim @joint.drive.allows(@pose) and @plays.has(@pose.play)
   claim if @status == :certain { @plays == PlayRange.only(@pose.play) }
@@ -68,7 +71,49 @@ fn Tracker.step_to(self, sample: Sample) -> Step {
   @joint.counter.step(last.count, sample.count, @joint.limit.reach(elapsed))
 }
 
+// Returns the corrected pose, if a pressed sample is a visit to a switch that's a point. `counted`
+// and `plays` are what the counts alone make of the sample.
+fn Tracker.visit_point(self, sample: Sample, counted: Reading, plays: PlayRange) -> (Pose, Visit)? {
+  // A switch that stays pressed is one visit, unless the joint may have left and come back unseen.
+  if @last is some(last) and last.is_home and counted.doubt is none { return none }
+  (pose, is_trusted) = (counted.pose, counted.status == :certain)
+  home = if @is_parked(sample) {
+    @pose
+  } else if is_trusted and @joint.drive.may_be_home(pose) {
+    pose
+  } else {
+    // The joint had to move to reach the switch, which may show that the assumed play was wrong.
+    @joint.drive.at_home(@joint.drive.moving_play(plays) else pose.play)
+  }
+
+  (home, if is_trusted { :measured(i128(pose.ticks) - home.ticks) } else { :unmeasured })
+}
+
+// The same for a switch that has a width. `watch` has followed the step, of `move` ticks.
+fn Tracker.visit_wide(
+  self,
+  sample: Sample,
+  counted: Reading,
+  move: Move,
+  width: WidthParts,
+  edit watch: Watch,
+) -> (Pose, Visit)? {
+  if not watch.press() { return none }
+  drive = @joint.drive
+  window = switch.window(drive, width, watch.heading, move)
+  home = if @is_parked(sample) {
+    @pose
+  } else {
+    is_usable = counted.status == :certain or window.has(counted.pose.ticks)
+    ticks = window.nearest(if is_usable { counted.pose.ticks } else { 0 })
+    Pose { ticks: Int(ticks), play: drive.play_moving(watch.heading else drive.homing) }
+  }
+
+  (home, :wide(watch.visit(window)))
+}
+
 pub fn Tracker.add(edit self, sample: Sample) -> Reading {
+  spec is_point = (old @joint).drive.switch_width is none
   spec reads_as_parked =
     sample.is_home and (old @last)?.is_home == true and (old @last)?.count == sample.count
 
@@ -121,7 +166,7 @@ pub fn Tracker.add(edit self, sample: Sample) -> Reading {
     result.doubt == step.doubt and match result.visit {
       none => result.pose.ticks == (old @pose).ticks + step.move
       some(:measured(drift)) => result.pose.ticks + drift == (old @pose).ticks + step.move
-      some(:unmeasured) => true
+      some(:unmeasured) | some(:wide(_)) => true
     }
   }
 
@@ -131,8 +176,12 @@ pub fn Tracker.add(edit self, sample: Sample) -> Reading {
   }
 
   // After a doubtful step, the slack is assumed to be taken up in the homing direction. A visit
-  // leaves it as the motor took it up, unless it was assumed and the counts allow only one side.
-  claim if succeeds and old @last is some(last) and not reads_as_parked {
+  // to a point leaves it as the motor took it up, unless it was assumed and the counts allow only
+  // one side.
+  claim if succeeds
+      and old @last is some(last)
+      and not reads_as_parked
+      and (is_point or result.visit is none or result.doubt is not none) {
     move = @joint.step(last, sample).move
     followed = @joint.drive.moved(old @pose, move).play
     result.pose.play
@@ -155,16 +204,16 @@ pub fn Tracker.add(edit self, sample: Sample) -> Reading {
       }
   }
 
-  // Every arrival at the switch is a visit. A switch that stays pressed isn't another one, unless
-  // the step was doubtful.
-  claim if succeeds {
+  // Every arrival at a point is a visit. A switch that stays pressed isn't another one, unless the
+  // step was doubtful.
+  claim if succeeds and is_point {
     (result.visit is not none)
       == (sample.is_home and ((old @last)?.is_home != true or result.doubt is not none))
   }
 
   // A visit leaves a trusted count alone if it may be true. Any other count is set to home's,
   // unless the joint was parked there.
-  claim if succeeds and result.visit is some(visit) and not reads_as_parked {
+  claim if succeeds and is_point and result.visit is some(visit) and not reads_as_parked {
     if visit is :measured(drift)
         and old @last is some(last)
         and @joint.drive.may_be_home(
@@ -177,7 +226,7 @@ pub fn Tracker.add(edit self, sample: Sample) -> Reading {
   }
 
   // So it puts the joint less than a tick from home, and exactly there in the homing direction.
-  claim if succeeds and result.visit is not none and not reads_as_parked {
+  claim if succeeds and is_point and result.visit is not none and not reads_as_parked {
     error = @joint.drive.position(result.pose) - @joint.drive.home
     error.abs() < @joint.drive.tick.abs()
       and (error == 0 or result.pose.play != @joint.drive.homing_play())
@@ -189,39 +238,38 @@ pub fn Tracker.add(edit self, sample: Sample) -> Reading {
     is_trusted = old @status == :certain and result.doubt is none
     match result.visit {
       none => (result.status == :certain) == is_trusted
-      some(:measured(_)) => is_trusted
-      some(:unmeasured) => not is_trusted
+      some(:measured(_)) => is_point and is_trusted
+      some(:unmeasured) => is_point and not is_trusted
+      some(:wide(:compared(_, _))) => not is_point and is_trusted
+      some(:wide(:placed(_))) => not is_point and not is_trusted
     }
   }
 
   step = @step_to(sample)
-  var pose = @joint.drive.moved(@pose, step.move), status = @status, visit: Visit? = none
-  var plays = @joint.drive.plays_after(@plays, step.move)
+  drive = @joint.drive
+  var pose = drive.moved(@pose, step.move), plays = drive.plays_after(@plays, step.move)
+  var status = @status, watch = @watch
   if step.doubt is not none {
     // Nothing is known of how the motor turned, so the slack is assumed, as it is at the start.
-    (pose.play, plays) = (@joint.drive.homing_play(), @joint.drive.any_play())
+    (pose.play, plays, watch) = (drive.homing_play(), drive.any_play(), Watch {})
     status = :uncertain
+  } else if drive.switch_width is not none {
+    watch.follow(drive, step.move, rise: drive.position(pose) - drive.position(@pose))
   }
 
-  // A switch that stays pressed is one visit, unless the joint may have left and come back unseen.
-  is_still_home = @last is some(previous) and previous.is_home and step.doubt is none
-  if sample.is_home and not is_still_home {
-    may_be_true = status == :certain and @joint.drive.may_be_home(pose)
-
-    // The joint had to move to reach the switch, which may show that the assumed play was wrong.
-    play = @joint.drive.moving_play(plays) else pose.play
-    home = if @is_parked(sample) {
-      @pose
-    } else if may_be_true {
-      pose
-    } else {
-      @joint.drive.at_home(play)
+  var reading = Reading { pose, status, doubt: step.doubt, visit: none }
+  if sample.is_home {
+    arrival = match drive.switch_width {
+      none => @visit_point(sample, reading, plays)
+      some(width) => @visit_wide(sample, reading, step.move, width, edit watch)
     }
 
-    visit = if status == :certain { :measured(i128(pose.ticks) - home.ticks) } else { :unmeasured }
-    (pose, plays, status) = (home, PlayRange.only(home.play), :certain)
+    if arrival is some((home, visit)) {
+      reading = Reading { pose: home, status: :certain, doubt: step.doubt, visit }
+      plays = PlayRange.only(home.play)
+    }
   }
 
-  (@last, @pose, @plays, @status) = (sample, pose, plays, status)
-  Reading { pose, status, doubt: step.doubt, visit }
+  (@last, @pose, @plays, @status, @watch) = (sample, reading.pose, plays, reading.status, watch)
+  reading
 }
