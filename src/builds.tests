@@ -7,6 +7,7 @@ import ./robot
 pub type Few = Int where 1 <= it <= 4
 pub type Small = Int where 0 <= it <= 12
 pub type Speed = Int where 1 <= it <= 256
+pub type Width = Int where 1 <= it <= 48  // of a switch, in quarters of a tick
 
 pub data Pair { is_belt: Bool, driving: Few, driven: Few }
 pub type Pairs = List<Pair> where it.size <= 3
@@ -118,6 +119,21 @@ pub fn Build.description(self, name: Str) -> List<Text> {
   ]
 
   settings + @stages()
+}
+
+pub fn Build.width_grains(self, width: Width) -> Int {
+  (width * @tick() / 4).round_up(@thousandth())
+}
+
+// Returns the line that gives the switch its width, if it has one.
+pub fn Build.switch_lines(self, width: Width?) -> List<Text> {
+  grains = @width_grains(width else return [])
+  ["switch {three_places(grains / @thousandth())} {@unit()}"]
+}
+
+// Returns the switch's edges in grains from home, the lower first.
+pub fn Build.edges(self, width: Width) -> (Int, Int) {
+  if @homes_forward { (0, @width_grains(width)) } else { (-@width_grains(width), 0) }
 }
 
 // Writes a distance as `--exact` does.

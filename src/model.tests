@@ -1,6 +1,6 @@
 // A plain model of the position log and the report, for a robot with two joints. It models each
 // joint by itself, so the program can't let one joint's rows disturb the other's.
-import ./builds { Build, Mechanism, Small, convert }
+import ./builds { Build, Mechanism, Small, Width, convert }
 import ./positions { Notation }
 
 type Name = arm | lift
@@ -8,23 +8,31 @@ type Name = arm | lift
 // `wait` is in eighths of a second, and each joint has its own clock.
 data Entry { joint: Name, wait: Small, change: Small, is_home: Bool, follows_blank_line: Bool }
 
-// What the model made of a sample. `drift` is how far a visit found the count from home's.
-data Outcome { line: Int, time: Text, status: Text, doubt: Text?, drift: Int? }
+// What the model made of a sample. `drift` is how far a visit to a point found the count from
+// home's, and `finding` is what's said of a visit to a wide switch.
+data Outcome { line: Int, time: Text, status: Text, doubt: Text?, drift: Int?, finding: Text? }
+
+// A visit to a wide switch, its window, and how many trusted steps had been counted by then.
+data Reference { time: Text, window: List<Int>, steps: Int }
 
 type Model {
   name: Text,
   build: Build,
+  width: Width?,
   notation: Notation,
   mechanism: Mechanism,
   milliseconds: Int = 0,
   count: Int = 0,
   was_home: Bool = false,
   strayed: List<Int> = [0],  // the motor's places since its slack was assumed, from where it was
+  moves: List<Int> = [],     // the ticks of each step since the start or the last doubtful one
+  rises: List<Int> = [],     // the joint's, since the last pressed sample
+  reference: Reference? = none,
   outcomes: List<Outcome> = [],
 }
 
-fn Model.new(name: Name, build: Build, notation: Notation) -> Model {
-  Model { name: name.name, build, notation, mechanism: build.homed_mechanism() }
+fn Model.new(name: Name, build: Build, width: Width?, notation: Notation) -> Model {
+  Model { name: name.name, build, width, notation, mechanism: build.homed_mechanism() }
 }
 
 fn Model.signed_tick(self) -> Int { @build.tick() * @build.count_sign() }
@@ -50,14 +58,17 @@ fn Model.turn_to(edit self, count: Int, wait: Small) -> Text? {
     .filled_by(201, wraps => count - @count + (wraps - 100) * @build.counter_size())
     .filter(move => 8 * (move.abs() - 1) * @build.tick() < allowed_in_eighths)
   if moves is [only] {
+    before = @mechanism.joint
     @mechanism.turn(only * @signed_tick())
+    @moves.push(only)
+    @rises.push(@mechanism.joint - before)
     @strayed.push(@strayed[@strayed.size - 1] + only * @signed_tick())
     return none
   }
 
   @mechanism.motor += (count - @count) * @signed_tick()
   @mechanism.joint = @mechanism.motor - @build.homed_mechanism().motor
-  @strayed = [0]
+  (@strayed, @moves, @reference) = ([0], [], none)
   if moves.is_empty() { "too fast" } else { "ambiguous gap" }
 }
 
@@ -81,6 +92,69 @@ fn Model.shift_home(edit self) {
   @mechanism = Mechanism { slack: homed.slack, motor, joint: motor + gap }
 }
 
+// Returns whether the count last changed forward, if a trusted step has changed it.
+fn Model.came_forward(self) -> Bool? {
+  (try @moves.last_where(move => move != 0)) * @signed_tick() > 0
+}
+
+// Lists the counts that put the motor less than a tick from somewhere that it may be.
+fn Model.window(self, width: Width) -> List<Int> {
+  (low, high) = @build.edges(width)
+  (slack, tick) = (@mechanism.slack, @build.tick())
+  step = (@moves.last() else 0).abs() * tick
+  (least, most) = match @came_forward() {
+    some(true) => (low, min(low + step, high))
+    some(false) => (max(high - step, low) - slack, high - slack)
+    none => (low - slack, high)
+  }
+
+  List
+    .filled_by(101, index => index - 50)
+    .filter(ticks => least - tick < @motor_at(ticks) < most + tick)
+}
+
+fn Model.motor_at(self, ticks: Int) -> Int {
+  @build.homed_mechanism().motor + ticks * @signed_tick()
+}
+
+fn Model.place_in(edit self, window: [Int], is_trusted: Bool) {
+  target = if is_trusted or window.has(@ticks()) { @ticks() } else { 0 }
+  ticks = window.min_by(other => (other - target).abs()) else panic("a window isn't empty")
+  @mechanism.motor = @motor_at(ticks)
+  is_forward = @came_forward() else @build.homes_forward
+  @mechanism.joint = @mechanism.motor + if is_forward { 0 } else { @mechanism.slack }
+}
+
+// Returns what the report says of a visit to a wide switch.
+fn Model.compare(edit self, window: [Int], time: Str) -> Text {
+  this_visit = Reference { time, window, steps: @moves.size }
+  reference = @reference else {
+    @reference = this_visit
+    placed = "placed to within {(window.size - 1).with_noun("tick")}"
+    last = @outcomes.last_where(outcome => outcome.finding is not none)
+      else return "first visit, {placed}"
+    return "can't tell what was gained or lost since {last.time} s, {placed}"
+  }
+
+  counted = @moves[reference.steps..].sum()
+  gains = reference.window.flat_map(then => window.map(now => then + counted - now))
+  amounts = gains.map(gain => gain.abs()).sorted()
+  (least, most) = (amounts[0], amounts[amounts.size - 1])
+  if least > 0 or window.size < reference.window.size { @reference = this_visit }
+  since = "since {reference.time} s"
+  if least == 0 {
+    return "no ticks gained or lost {since}, to within {most.with_noun("tick")}"
+  }
+
+  verb = if gains[0] > 0 { "gained" } else { "lost" }
+  (near, far) = (@distance(least * @build.tick()), @distance(most * @build.tick()))
+  if least == most {
+    return "{verb} {most.with_noun("tick")} ({far} {@build.unit()}) {since}"
+  }
+
+  "{verb} {least} to {most} ticks ({near} to {far} {@build.unit()}) {since}"
+}
+
 // Returns the entry's line in the log of counts, and its row in the position log.
 fn Model.add(edit self, entry: Entry, line: Int) -> (Text, Text) {
   count = (@count + entry.change - 6).floor_mod(@build.counter_size())
@@ -93,7 +167,19 @@ fn Model.add(edit self, entry: Entry, line: Int) -> (Text, Text) {
     status = "uncertain"
   }
 
-  if entry.is_home and (not @was_home or doubt is not none) {
+  @milliseconds += 125 * entry.wait
+  time = "{@milliseconds}e-3"
+  var finding: Text? = none
+  if @width is some(width) {
+    has_turned = @rises.any(rise => rise > 0) and @rises.any(rise => rise < 0)
+    if entry.is_home and (status != "certain" or has_turned) {
+      window = @window(width)
+      @place_in(window, is_trusted: status == "certain")
+      @mechanism = parked else @mechanism
+      (finding, status) = (@compare(window, time), "certain")
+      events.push("home")
+    }
+  } else if entry.is_home and (not @was_home or doubt is not none) {
     counted = @ticks()
     if status != "certain" { @correct_assumed_slack() }
 
@@ -104,12 +190,12 @@ fn Model.add(edit self, entry: Entry, line: Int) -> (Text, Text) {
     events.push("home")
   }
 
-  (@milliseconds, @count, @was_home) = (@milliseconds + 125 * entry.wait, count, entry.is_home)
-  time = "{@milliseconds}e-3"
+  if entry.is_home { @rises = [] }
+  (@count, @was_home) = (count, entry.is_home)
   position = @distance(@build.home_grains() + @mechanism.joint)
   place = "{@ticks()},{@mechanism.side()},{position},{@build.unit()}"
   row = "{time},{@name},{place},{status},{events.join(" then ")}\n"
-  @outcomes.push(Outcome { line, time, status, doubt, drift })
+  @outcomes.push(Outcome { line, time, status, doubt, drift, finding })
   (@build.log_line(@name, @milliseconds, count, entry.is_home), row)
 }
 
@@ -142,18 +228,17 @@ fn Model.report(self) -> Text {
     if outcome.drift is some(drift) {
       report.add("{start}: home, {@visit_text(@outcomes[..index + 1], drift)}\n")
     }
+
+    if outcome.finding is some(finding) { report.add("{start}: home, {finding}\n") }
   }
 
   report
 }
 
-test "any log gives the rows and the report that a plain model does" (
-  arm: Build,
-  lift: Build,
-  notation: Notation,
-  entries: List<Entry>,
-) {
-  var models = [Model(:arm, arm, notation), Model(:lift, lift, notation)]
+fn Model.description(self) -> List<Text> { @build.description(@name) + @build.switch_lines(@width) }
+
+fn check_log(arm: Model, lift: Model, entries: [Entry]) {
+  var models = [arm, lift]
   var lines = List<Text>(), rows = List<Text>()
   for entry in entries {
     if entry.follows_blank_line { lines.push("") }
@@ -164,7 +249,44 @@ test "any log gives the rows and the report that a plain model does" (
     rows.push(row)
   }
 
-  converted = convert(arm.description("arm") + lift.description("lift"), lines, notation)
+  converted = convert(arm.description() + lift.description(), lines, arm.notation)
   expect converted.0 == rows
   expect converted.1 == models[0].report() + models[1].report()
+}
+
+test "any log gives the rows and the report that a plain model does" (
+  arm: Build,
+  lift: Build,
+  notation: Notation,
+  entries: List<Entry>,
+) {
+  check_log(Model(:arm, arm, none, notation), Model(:lift, lift, none, notation), entries)
+}
+
+test "so does one for a robot with wide switches" (
+  arm: Build,
+  lift: Build,
+  widths: (Width, Width?),
+  notation: Notation,
+  entries: List<Entry>,
+) {
+  check_log(Model(:arm, arm, widths.0, notation), Model(:lift, lift, widths.1, notation), entries)
+}
+
+// Few of the steps above are trusted for long enough to compare several visits with one reference.
+test "and one where every step is trusted" (
+  drawn: Build,
+  width: Width,
+  trips: List<List<(Small, Bool)>>,
+) {
+  build = Build { ..drawn, extra_size: 12, speed: 48, limits_motor: true }
+  entries = trips.flat_map(trip => trip.map(((change, is_home)) => Entry {
+    joint: :arm,
+    wait: 4,
+    change,
+    is_home,
+    follows_blank_line: false,
+  }))
+
+  check_log(Model(:arm, build, width, :exact), Model(:lift, build, none, :exact), entries)
 }
