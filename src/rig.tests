@@ -1,5 +1,5 @@
 // A simulated robot that keeps to its top speed, and whose encoder may miss ticks or add them.
-import ./builds { Build, Few, Mechanism, Small, convert }
+import ./builds { Build, Few, Mechanism, Small, Width, convert }
 
 type Eighths = Int where 0 <= it <= 7
 
@@ -11,7 +11,8 @@ data Setup { build: Build, phase: Eighths, moves_whole_ticks: Bool }
 data Move { ticks: Small, eighths: Eighths }
 
 // Where the robot really was at a sample: the ticks that had passed, and the joint's position.
-data Truth { ticks: Int, grains: Int }
+// `miscount` is what the encoder had added by then.
+data Truth { ticks: Int, grains: Int, miscount: Int }
 
 type Rig {
   build: Build,
@@ -41,6 +42,10 @@ fn Rig.outward(self) -> Int {
 
 fn Rig.turned(self) -> Int { @mechanism.motor - @build.homed_mechanism().motor }
 
+fn Rig.ticks(self) -> Int {
+  (@turned() * @build.count_sign() + @phase * @build.tick() / 8).floor_div(@build.tick())
+}
+
 // Turns the motor outward by some grains as fast as it may, and then logs a sample.
 fn Rig.move(edit self, grains: Int, miscount: Int = 0, is_home: Bool = false) {
   (before, tick) = (@mechanism.joint, @build.tick())
@@ -51,16 +56,22 @@ fn Rig.move(edit self, grains: Int, miscount: Int = 0, is_home: Bool = false) {
   )
   @miscount += miscount
   if grains % tick != 0 { @has_split_a_tick = true }
-  ticks = (@turned() * @build.count_sign() + @phase * tick / 8).floor_div(tick)
+  ticks = @ticks()
   @lines.push(@build.log_line("j", @milliseconds, ticks + @miscount, is_home))
-  @truths.push(Truth { ticks, grains: @build.home_grains() + @mechanism.joint })
+  @truths.push(Truth {
+    ticks,
+    grains: @build.home_grains() + @mechanism.joint,
+    miscount: @miscount,
+  })
+}
+
+fn Rig.grains(self, move: Move) -> Int {
+  grains = min(8 * (move.ticks - 6) + move.eighths, 48) * @build.tick() / 8
+  grains - grains.floor_mod(@stride)
 }
 
 fn Rig.wander(edit self, moves: [Move]) {
-  for move in moves {
-    grains = min(8 * (move.ticks - 6) + move.eighths, 48) * @build.tick() / 8
-    @move(grains - grains.floor_mod(@stride))
-  }
+  for move in moves { @move(@grains(move)) }
 }
 
 // Turns by some grains, up to a tick at a time.
@@ -213,4 +224,122 @@ test "the ticks that an encoder really gained or lost are reported" (
   rig.home()
   (_, report) = convert(rig.build.description("j"), rig.lines)
   expect report.contains("home, {if is_gain { "gained" } else { "lost" }} {ticks} tick")
+}
+
+// The robot wanders, and its encoder may slip by up to three ticks. Then it heads for its switch
+// with steps as long as `pace`.
+data Trip { pauses: Bool, moves: List<Move>, slip: Small?, pace: Move }
+
+fn Rig.is_on_switch(self, width: Width) -> Bool {
+  (low, high) = @build.edges(width)
+  low <= @mechanism.joint <= high
+}
+
+// Returns 1 if the logged count last changed outward, -1 if inward, and 0 if it never has.
+fn Rig.heading(self) -> Int {
+  counts = @truths.map(truth => (truth.ticks + truth.miscount) * @build.count_sign() * @outward())
+  latest = counts.last() else return 0
+  (latest - (counts.last_where(count => count != latest) else latest)).sign()
+}
+
+// Moves past a switch that has a width. An arrival keeps to the terms of NOTES.md's rule 8: it has
+// no miscount, and if the count last changed the other way, it goes far enough to tick.
+fn Rig.pass(edit self, width: Width, grains: Int, miscount: Int = 0) {
+  var after = Rig { ..self, lines: [], truths: [] }
+  after.mechanism.turn(grains * @outward())
+  arrives = after.is_on_switch(width) and not @is_on_switch(width)
+  if arrives and after.ticks() == @ticks() and @heading() == -grains.sign() {
+    return @pass(width, grains + grains.sign() * @stride)
+  }
+
+  @milliseconds += 1  // so that each sample has a time of its own
+  @move(grains, if arrives { 0 } else { miscount }, is_home: after.is_on_switch(width))
+}
+
+fn Rig.travel(edit self, width: Width, trip: Trip) {
+  if trip.pauses { @pause() }
+  for move in trip.moves { @pass(width, @grains(move)) }
+  if trip.slip is some(slip) { @pass(width, 0, miscount: slip / 2 - 3) }
+  side = (@mechanism.joint * @outward()).sign()
+  pace = max(@grains(trip.pace).abs(), @stride)
+  while not @is_on_switch(width) and (@mechanism.joint * @outward()).sign() == side {
+    @pass(width, -side * pace)
+  }
+}
+
+fn whole(word: Str) -> Int { word.to_int() else panic("this isn't a whole number") }
+
+// Returns the least and the most that an entry of the report says was gained.
+fn reported_gains(entry: Str) -> (Int, Int)? {
+  match entry.words().list()[5..] {
+    ["no", .., "within", most, _] => (-whole(most), whole(most))
+    ["gained", least, "to", most, ..] => (whole(least), whole(most))
+    ["lost", least, "to", most, ..] => (-whole(most), -whole(least))
+    ["gained", ticks, ..] => (whole(ticks), whole(ticks))
+    ["lost", ticks, ..] => (-whole(ticks), -whole(ticks))
+    else => none
+  }
+}
+
+// What was really gained or lost is within what each entry says.
+fn Rig.check_gains(self, report: Str) {
+  for entry in report.lines().filter(line => line.contains("): home, ")) {
+    (least, most) = reported_gains(entry) else continue
+    words = entry.words().list()
+    since = words[1 + (words.find("since") else panic("a comparison says since when"))]
+    (some(then), some(now)) = (
+      @lines.find_where(line => line.starts_with("{since},")),
+      @lines.find_where(line => line.starts_with("{words[0]},")),
+    ) else panic("a visit is a sample")
+    expect least <= @truths[now].miscount - @truths[then].miscount <= most
+  }
+}
+
+// A count that was true stays true through any trusted step with no miscount, even at a visit.
+fn Rig.check_true_counts(self, rows: [Text]) {
+  is_true =
+    List.filled_by(rows.size, at => whole(rows[at].split(',').list()[2]) == @truths[at].ticks)
+  for at in 1..rows.size {
+    is_sound = @truths[at].miscount == @truths[at - 1].miscount and not rows[at].contains("gap")
+    expect is_true[at] or not (is_true[at - 1] and is_sound)
+  }
+}
+
+test "a wide switch brackets what was really gained or lost, and never changes a true count" (
+  setup: Setup,
+  width: Width,
+  unlogged: List<Move>?,
+  trips: List<Trip>,
+) {
+  var rig = Rig(setup.without_gaps())
+  if unlogged is some(moves) {
+    rig.wander(moves)
+    rig.restart_log()
+    rig.pass(width, 0)
+  }
+
+  for trip in trips { rig.travel(width, trip) }
+  (rows, report) = convert(rig.build.description("j") + rig.build.switch_lines(width), rig.lines)
+  expect not report.contains("too fast")
+  rig.check_gains(report)
+  rig.check_true_counts(rows)
+}
+
+test "a wide switch finds a slip that's larger than both windows" (
+  setup: Setup,
+  width: Width,
+  is_gain: Bool,
+) {
+  var rig = Rig(setup.without_gaps())
+  tick = rig.build.tick()
+
+  // Steps of a tick give windows of a tick.
+  for miscount in [0, if is_gain { 3 } else { -3 }] {
+    for _ in 0..12 { rig.pass(width, tick) }
+    rig.pass(width, 0, miscount)
+    for _ in 0..12 { rig.pass(width, -tick) }
+  }
+
+  (_, report) = convert(rig.build.description("j") + rig.build.switch_lines(width), rig.lines)
+  expect report.contains("home, {if is_gain { "gained" } else { "lost" }} 2 to 4 ticks")
 }
