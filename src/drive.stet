@@ -191,11 +191,11 @@ pub proof fn position_is_ticks_from_home(drive: Drive, pose: Pose) {
 pub spec data Machine { fineness: Int, joint: Int }
 
 // The motor pushes the joint from behind, and pulls it from the far side of the slack.
-spec fn Machine.turned_to(self, motor: Int, drive: Drive) -> Machine {
+pub spec fn Machine.turned_to(self, motor: Int, drive: Drive) -> Machine {
   Machine { ..self, joint: min(max(@joint, motor), motor + drive.slack * @fineness) }
 }
 
-spec fn Machine.is_near(self, real: Int, tracked: Int, drive: Drive) -> Bool {
+pub spec fn Machine.is_near(self, real: Int, tracked: Int, drive: Drive) -> Bool {
   (real - tracked * @fineness).abs() < drive.tick.abs() * @fineness
 }
 

@@ -1,6 +1,6 @@
 // Places a joint on a home switch that has a width, and compares its visits.
 import ./counter { Move }
-import ./drive { Direction, Drive, PlayRange, WidthParts }
+import ./drive { Direction, Drive, Machine, PlayRange, WidthParts }
 
 // Whole numbers of ticks, with both ends included.
 pub data Span { low: i128, high: i128 } where low <= high
@@ -9,6 +9,10 @@ pub fn Span.has(self, ticks: i128) -> Bool { @low <= ticks <= @high }
 
 pub fn Span.size(self) -> i128 { @high - @low }
 
+pub spec fn Span.is_shifted(self, before: Span, ticks: Int) -> Bool {
+  @low == before.low + ticks and @high == before.high + ticks
+}
+
 pub fn Span.nearest(self, ticks: i128) -> i128 { ticks.clamp(@low, @high) }
 
 // Returns the counts that cover the motor's places from `low` to `high`, in parts from a count of
@@ -16,14 +20,116 @@ pub fn Span.nearest(self, ticks: i128) -> i128 { ticks.clamp(@low, @high) }
 fn counts_covering(drive: Drive, low: i128, high: i128) -> Span {
   require low <= high
 
+  claim every ticks: Int {
+    (result.low <= ticks <= result.high)
+      == (low - drive.tick.abs() < ticks * drive.tick < high + drive.tick.abs())
+  }
+
   tick = drive.tick.abs()
   (first, last) = (low.floor_div(tick), -(-high).floor_div(tick))
   if drive.tick > 0 { Span { low: first, high: last } } else { Span { low: -last, high: -first } }
 }
 
+// The step in which a real joint reached its switch. Its motor went from `start` to `end` without
+// reversing, and `true_count` is what an encoder that had never missed a tick would then give.
+pub spec data Arrival { before: Machine, start: Int, end: Int, true_count: Int }
+
+spec fn is_on_switch(machine: Machine, drive: Drive, width: WidthParts) -> Bool {
+  past_home = machine.joint - drive.home * machine.fineness
+  0 <= (if drive.homing == :forward { past_home } else { -past_home }) <= width * machine.fineness
+}
+
+spec fn Arrival.is_counted(self, motor: Int, ticks: Int, drive: Drive) -> Bool {
+  @before.is_near(motor, drive.home + ticks * drive.tick - drive.homing_play(), drive)
+}
+
+// The joint ended on its switch. If it has a heading, it came onto the switch that way, and the
+// step was truly `move` ticks.
+pub spec fn Arrival.fits(self, drive: Drive, heading: Direction?, move: Move) -> Bool {
+  width = drive.switch_width else return false
+  after = @before.turned_to(@end, drive)
+  @before.fineness > 0
+    and is_on_switch(after, drive, width)
+    and @is_counted(@end, @true_count, drive)
+    and if heading is some(direction) {
+      @before.turned_to(@start, drive) == @before
+        and not is_on_switch(@before, drive, width)
+        and @is_counted(@start, @true_count - move, drive)
+        and (after.joint > @before.joint) == (direction == :forward)
+    } else {
+      true
+    }
+}
+
+// The count puts the joint on the switch, give or take less than a tick. With a heading, it's no
+// more than the step past the edge that it meets first.
+spec fn is_allowed(
+  ticks: Int,
+  drive: Drive,
+  width: WidthParts,
+  heading: Direction?,
+  move: Move,
+) -> Bool {
+  tick = drive.tick.abs()
+  low_edge = if drive.homing == :backward { -width } else { 0 }
+  pushed = ticks * drive.tick - drive.homing_play()
+  pulled = pushed + drive.slack
+  most = min(move.abs() * tick, width)
+  match heading {
+    some(:forward) => -tick < pushed - low_edge < most + tick
+    some(:backward) => -tick < low_edge + width - pulled < most + tick
+    none => low_edge - tick < pulled and pushed < low_edge + width + tick
+  }
+}
+
+proof fn true_count_is_allowed(
+  arrival: Arrival,
+  drive: Drive,
+  width: WidthParts,
+  heading: Direction?,
+  move: Move,
+) {
+  claim if drive.switch_width == width and arrival.fits(drive, heading, move) {
+    is_allowed(arrival.true_count, drive, width, heading, move)
+  }
+
+  // The step began short of the edge, so its first count was less than a tick past it.
+  if drive.switch_width == width
+      and arrival.fits(drive, heading, move)
+      and heading is some(direction) {
+    spec tick = drive.tick.abs()
+    spec low_edge = if drive.homing == :backward { -width } else { 0 }
+    spec first = (arrival.true_count - move) * drive.tick - drive.homing_play()
+    spec last = arrival.true_count * drive.tick - drive.homing_play()
+    prove (last - first).abs() == move.abs() * tick
+    if direction == :forward {
+      prove arrival.start < (drive.home + low_edge) * arrival.before.fineness
+      prove first - low_edge < tick
+      prove last - low_edge < width + tick
+    } else {
+      prove arrival.start > (drive.home + low_edge + width - drive.slack) * arrival.before.fineness
+      prove low_edge + width - drive.slack - first < tick
+      prove low_edge - drive.slack - last < tick
+    }
+  }
+}
+
 // Returns the counts that are possible for a joint that a step of `move` ticks has brought onto its
 // switch. `heading` is the way that it came, if that's known.
 pub fn window(drive: Drive, width: WidthParts, heading: Direction?, move: Move) -> Span {
+  claim every ticks: Int {
+    (result.low <= ticks <= result.high) == is_allowed(ticks, drive, width, heading, move)
+  }
+
+  // The true count is never left out.
+  claim every arrival: Arrival {
+    if drive.switch_width == width and arrival.fits(drive, heading, move) {
+      result.low <= arrival.true_count <= result.high
+    }
+  } by {
+    true_count_is_allowed(arrival, drive, width, heading, move)
+  }
+
   // These places are the joint's, in parts from home.
   (low_edge, high_edge) = match drive.homing {
     :forward => (i128(0), i128(width))

@@ -1,7 +1,7 @@
 // Follows one joint from sample to sample, and keeps track of what can be trusted.
 import ./counter { Counter, Doubt, Move, SpeedLimit, Step }
-import ./drive { Drive, PlayRange, Pose, WidthParts }
-import ./switch { Finding, Watch }
+import ./drive { Direction, Drive, PlayRange, Pose, WidthParts }
+import ./switch { Arrival, Finding, Watch }
 
 pub type Unit = deg | mm
 
@@ -31,6 +31,10 @@ pub type Tracker {
 }
   claim @joint.drive.allows(@pose) and @plays.has(@pose.play)
   claim if @status == :certain { @plays == PlayRange.only(@pose.play) }
+  claim (@watch.reference is not none)
+    == (@status == :certain and @joint.drive.switch_width is not none)
+  claim if @joint.drive.switch_width is none { @watch == Watch {} }
+  claim if @last?.is_home == true { not @watch.has_risen and not @watch.has_fallen }
   claim if @last is some(last) {
     @joint.counter.has(last.count) and (@status == :certain or not last.is_home)
   } else {
@@ -38,6 +42,7 @@ pub type Tracker {
       and @pose.ticks == 0
       and @pose.play == @joint.drive.homing_play()
       and @plays == @joint.drive.any_play()
+      and @watch == Watch {}
   }
 
 pub fn Tracker.new(joint: Joint) -> Tracker {
@@ -52,6 +57,14 @@ spec fn Joint.step(self, from: Sample, to: Sample) -> Step {
   require @counter.has(from.count), @counter.has(to.count), from.nanoseconds <= to.nanoseconds
 
   @counter.step(from.count, to.count, @limit.reach(to.nanoseconds - from.nanoseconds))
+}
+
+// The ticks that are counted from the last sample to this one.
+spec fn Tracker.move_to(self, sample: Sample) -> Move {
+  require @joint.counter.has(sample.count)
+  require if @last is some(last) { last.nanoseconds <= sample.nanoseconds }
+
+  if @last is some(last) { @joint.step(last, sample).move } else { 0 }
 }
 
 // The switch is pressed, as it was at the last sample, and the counter hasn't changed.
@@ -242,6 +255,98 @@ pub fn Tracker.add(edit self, sample: Sample) -> Reading {
       some(:unmeasured) => is_point and not is_trusted
       some(:wide(:compared(_, _))) => not is_point and is_trusted
       some(:wide(:placed(_))) => not is_point and not is_trusted
+    }
+  }
+
+  // The rest is about a switch that has a width. The heading is the way that a trusted step last
+  // changed the count, and a press is a visit if trust was lost or the joint has risen and fallen.
+  claim if succeeds and not is_point {
+    move = (old self).move_to(sample)
+    rise =
+      @joint.drive.position(@joint.drive.moved(old @pose, move)) - @joint.drive.position(old @pose)
+    (has_risen, has_fallen) =
+      ((old @watch).has_risen or rise > 0, (old @watch).has_fallen or rise < 0)
+    is_trusted = old @status == :certain and result.doubt is none
+    is_away = not sample.is_home and result.doubt is none
+    (result.visit is not none)
+        == (sample.is_home and (not is_trusted or (has_risen and has_fallen)))
+      and (@watch.has_risen, @watch.has_fallen) == (is_away and has_risen, is_away and has_fallen)
+      and @watch.heading
+        == if result.doubt is not none {
+          none
+        } else if move == 0 {
+          (old @watch).heading
+        } else if (move > 0) == (@joint.drive.tick > 0) {
+          some(Direction.forward)
+        } else {
+          some(Direction.backward)
+        }
+  }
+
+  // A visit takes up the slack the way that the joint came, and keeps a count that's in the window.
+  // Otherwise a trusted count moves to the nearer end, and any other is the one nearest 0.
+  claim if succeeds and @joint.drive.switch_width is some(width) and result.visit is not none {
+    move = (old self).move_to(sample)
+    window = switch.window(@joint.drive, width, @watch.heading, move)
+    counted = (old @pose).ticks + move
+    is_trusted = old @status == :certain and result.doubt is none
+    target = if is_trusted or window.has(counted) { counted } else { 0 }
+    if reads_as_parked {
+      result.pose == old @pose
+    } else {
+      result.pose.ticks == max(window.low, min(target, window.high))
+        and result.pose.play == @joint.drive.play_moving(@watch.heading else @joint.drive.homing)
+    }
+  }
+
+  // The reference follows the counter and ignores corrections. A visit replaces it if there was
+  // none to trust, if ticks were gained or lost, or if its own window is strictly smaller.
+  claim if succeeds
+      and @joint.drive.switch_width is some(width)
+      and @watch.reference is some(after) {
+    move = (old self).move_to(sample)
+    window = switch.window(@joint.drive, width, @watch.heading, move)
+    match (result.visit, (old @watch).reference) {
+      (some(:wide(:placed(size))), _) => size == window.high - window.low and after == window
+      (some(:wide(:compared(gains, is_new))), some(before)) => gains.low
+          == before.low + move - window.high
+        and gains.high == before.high + move - window.low
+        and is_new == (gains.low > 0 or gains.high < 0 or window.size() < before.size())
+        and if is_new { after == window } else { after.is_shifted(before, move) }
+      (none, some(before)) => after.is_shifted(before, move)
+      else => false
+    }
+  }
+
+  // A visit never changes a true count.
+  claim if succeeds and result.visit is not none {
+    move = (old self).move_to(sample)
+    every arrival: Arrival {
+      if arrival.fits(@joint.drive, @watch.heading, move)
+          and (old @pose).ticks + move == arrival.true_count {
+        result.pose.ticks == arrival.true_count
+      }
+    }
+  }
+
+  // What was really gained or lost is within what a visit finds. A visit that becomes the reference
+  // has its true count in it. From there the reference follows the counter, so it holds the true
+  // count plus whatever has been `gained` since.
+  claim if succeeds and result.visit is some(:wide(finding)) and @watch.reference is some(after) {
+    move = (old self).move_to(sample)
+    every arrival: Arrival {
+      if arrival.fits(@joint.drive, @watch.heading, move) {
+        (finding is :compared(_, false) or after.low <= arrival.true_count <= after.high)
+          and if finding is :compared(gains, _) and (old @watch).reference is some(before) {
+            every gained: Int {
+              if before.low <= arrival.true_count - move + gained <= before.high {
+                gains.low <= gained <= gains.high
+              }
+            }
+          } else {
+            true
+          }
+      }
     }
   }
 
