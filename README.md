@@ -32,8 +32,27 @@ Each joint has a `joint` line and then its settings, as in [example/robot.txt](e
 | `top_speed 90 deg/s` | The joint's top speed in `deg/s` or `mm/s`, or the motor's in `motor_rpm` |
 | `slack 0.18 deg` | All of the drive's slack, in `deg` or `mm` at the joint, or in `ticks`. The default is 0 |
 | `home -10 deg moving backward` | Where the switch is, and whether homing approaches it `forward` or `backward`. The defaults are 0 and backward |
+| `switch 2 deg` | Recommended. The switch is pressed from home to this far beyond it in the homing direction, in `deg` or `mm`, with both edges included |
 
 List any number of stages, from the motor outward. A screw or a linear belt comes last, and makes the joint move in millimeters. Forward is the way that the position rises.
+
+## Give your switch a width
+Measure how far the joint travels with its switch pressed, and add a `switch` line. Without one, the switch is taken to be a point, and every new press to be exactly at home. A real switch is wide, bounces and is sampled late, so a sound encoder gets the blame, and its count is miscorrected.
+
+With the line, a visit works out a *window* of possible counts, from the edge that the joint met and the length of its last step. It leaves a count alone if that's in the window, and the report gives ranges:
+
+    2 s (line 4): home, first visit, placed to within 3 ticks
+    5 s (line 7): home, no ticks gained or lost since 2 s, to within 5 ticks
+    8 s (line 10): home, lost 1 to 7 ticks (1.000000 to 7.000000 deg) since 2 s
+
+Visits are compared with the same reference until one finds ticks gained or lost, has a smaller window or follows a doubtful step. So a slow creep adds up until it shows. While a joint is certain, a press is a new visit only if its position has both risen and fallen since the last pressed sample.
+
+The setting has limits:
+- A certain position can be off by as much as the window, and a slip can hide within the two windows. Approach the switch slowly, or sample faster, to shrink them. If the log begins on the switch, or a gap ends there, the window is the whole switch and the slack.
+- A bounce that hides the first press makes the joint seem nearer the edge than it is. So can a logger that reads the switch well before the counter. Either can be reported as ticks gained or lost, and miscorrect the count. Later bounces do no harm, unless the joint turns back during one.
+- An edge that wanders, or a width that's wrong, looks like a slipping encoder too. Overstating the width is no safety margin, since it moves the far edge.
+- So does a motor that reverses between two samples, or a joint that arrives against the way that its count last changed. A tick that's miscounted in the step of arrival can put the range off.
+- A joint that crosses the whole switch between two samples makes no visit. A rotary joint's switch is only expected at home, and not a whole turn away.
 
 ## The logs
 The log of counts is a CSV file with the columns `time` (in seconds), `joint`, `count` and `home` (1 while the switch is pressed, and otherwise 0 or empty), as in [example/counts.csv](example/counts.csv). The position log has a row for each of its rows:
@@ -43,7 +62,7 @@ The log of counts is a CSV file with the columns `time` (in seconds), `joint`, `
     0.0,lift,0,,0.000000,mm,certain,home
     0.5,shoulder,1005,forward,26.000000,deg,certain,
 
-- `ticks` is the unwrapped count, measured from home. Each arrival home corrects it.
+- `ticks` is the unwrapped count, measured from home. Each visit home corrects it, if it has to.
 - `slack` is the way that the slack is taken up: `forward`, `backward`, or `loose` while the motor is crossing it. It's empty for a joint with no slack.
 - `status` is `certain` after a visit home. It's `uncertain` from a doubtful step until the next visit. A joint that has had neither is `unhomed`, and is shown as if the log began at home.
 - `event` marks a visit `home`, or a doubtful step. That's an `ambiguous gap` if the speed limit leaves several possible numbers of wraps, and `too fast` if it leaves none. No wrap is inferred across either.
@@ -52,37 +71,46 @@ The log of counts is a CSV file with the columns `time` (in seconds), `joint`, `
 
 ## What's proved
 From a joint's numbers:
-- The tick's size is exactly what its encoder, gears, belts and screw make it. The slack, home and the speed limit are exactly as given, in any of their units.
+- The tick's size is exactly what its encoder, gears, belts and screw make it. The slack, home, the switch's width and the speed limit are exactly as given, in any of their units.
 
 For each step from one sample to the next:
 - A step is trusted exactly when the speed limit leaves one possibility, and no wrap is inferred otherwise.
 - If the joint kept to the top speed that you gave, and the encoder missed nothing, a trusted step is the number of ticks that really passed, and no step is called too fast. The motor may stop anywhere between two ticks.
 - After a doubtful step, a joint is uncertain until a sample has the switch pressed.
 - In a trusted step, slack never moves the joint against the motor or further than it, and holds it back by no more than the slack. A doubtful step sets it to the homing direction, unless the joint is parked at home.
-- A visit after a trusted step leaves the slack alone, unless it was only assumed and the counts allow it to be taken up on just one side. Then it's set to that side.
 - If the position was less than a tick from the real joint's and the count is true, it still is after the motor has turned one way.
 - A joint refuses a sample only if its count is out of range, its time runs backward, or the unwrapped count outgrows 64 bits. That mistake gets the row's line, and no row changes another joint.
 
 About positions and home:
 - Equal unwrapped counts, with the slack taken up the same way, give equal positions. That's home plus so many ticks, less the slack if it's taken up against the homing direction.
 - A joint's first sample has a count of 0 and is at home's position, whatever the counter reads.
-- Each arrival at the switch is a visit. A switch that stays pressed is another only after a doubtful step.
 - A joint that's parked on its switch keeps its position through any pause in the log, if the counter reads the same afterward.
-- Any other visit puts the joint less than a tick from home, and exactly there if the slack is taken up in the homing direction.
-- Ticks gained or lost are measured exactly when every step since the last visit was trusted, and equal the correction to the count. There are none if the count already put the joint less than a tick from home.
+- Ticks gained or lost are measured exactly when every step since the last visit was trusted.
 - Rounding to six places gives the nearest such number.
+
+With a `switch` line:
+- Which samples are visits, each one's window, count and slack, the range of gains and the choice of reference are exactly as [NOTES.md](NOTES.md) gives them.
+- The window holds the true count, and a visit never changes a true count. That's if the switch is as you described, and the joint arrived the way that its count last changed, in a step with no reversal and no miscount. The motor may stop anywhere between two ticks.
+- If both a visit and its reference were on those terms, what was really gained or lost between them is within the range that's found. Putting that range into words, with the reference's time, is only tested.
+
+Without one:
+- Each arrival at the switch is a visit. A switch that stays pressed is another only after a doubtful step.
+- A visit after a trusted step leaves the slack alone, unless it was only assumed and the counts allow it to be taken up on just one side. Then it's set to that side.
+- Unless the joint is parked, a visit puts it less than a tick from home, and exactly there if the slack is taken up in the homing direction.
+- Ticks gained or lost equal the correction to the count. There are none if the count already put the joint less than a tick from home.
 
 About your files:
 - The only change to any file is the save of the position log, and that comes after both inputs have been found to be other files.
 
 ## Where the proofs stop
-They're about numbers that have already been read, and end before those are written. They take one step at a time, so a whole run is only tested. They take the switch to be a point, the motor not to reverse between two samples, and the slack to be as assumed at the start and after a doubtful step until the counts or an arrival settle it (see [NOTES.md](NOTES.md)).
+They're about numbers that have already been read, and end before those are written. They take one step at a time, so a whole run is only tested. They take the switch to be a point or as wide as you said, the motor not to reverse between two samples, and the slack to be as assumed at the start and after a doubtful step until the counts or an arrival settle it (see [NOTES.md](NOTES.md)).
 
 **Checked as it runs:** that a count is in its counter's range, that time doesn't run backward, and that nothing is left over when a fraction is reduced, since the library's greatest common divisor isn't proved.
 
 **Only tested:**
-- Reading both files, accepting every joint whose numbers fit, handing each sample to its joint, and writing the position log and the report. They're compared with a plain model, for two drawn joints with every kind of stage and unit, in both notations.
+- Reading both files, accepting every joint whose numbers fit, handing each sample to its joint, and writing the position log and the report. They're compared with a plain model, for two drawn joints with every kind of stage and unit, with and without a `switch` line, in both notations.
 - That certain positions are true over a whole run, and that ticks which were really gained or lost are reported. A simulated robot stops between ticks, and reaches home from either side, even just after a gap or the start of the log. It keeps within the assumptions above.
+- That a wide switch's report brackets every slip over a whole run, and that true counts stay true. The same robot crosses one at any pace, with gaps and an encoder that slips.
 - That the line given for a mistake is the right one. The example's files are damaged at every byte.
 - That a save is all or nothing, through kills, power cuts and a failing disk.
-- That the built program stays exact over a million samples, and exits with 2 if its report can't be written.
+- That the built program stays exact over a million samples, blames no sound encoder for as many over a wide switch that bounces, and exits with 2 if its report can't be written.
