@@ -48,7 +48,7 @@ With the line, a visit works out a *window* of possible counts, from the edge th
 Visits are compared with the same reference until one finds ticks gained or lost, has a smaller window or follows a doubtful step. So a slow creep adds up until it shows. While a joint is certain, a press is a new visit only if its position has both risen and fallen since the last pressed sample.
 
 The setting has limits:
-- A certain position can be off by as much as the window, and a slip can hide within the two windows. Approach the switch slowly, or sample faster, to shrink them. If the log begins on the switch, or a gap ends there, the window is the whole switch and the slack.
+- A certain position can be off by the size of the window and part of a tick, and a slip can hide within the two windows. Approach the switch slowly, or sample faster, to shrink them. If the log begins on the switch, or a gap ends there, the window is the whole switch and the slack.
 - A bounce that hides the first press makes the joint seem nearer the edge than it is. So can a logger that reads the switch well before the counter. Either can be reported as ticks gained or lost, and miscorrect the count. Later bounces do no harm, unless the joint turns back during one.
 - An edge that wanders, or a width that's wrong, looks like a slipping encoder too. Overstating the width is no safety margin, since it moves the far edge.
 - So does a motor that reverses between two samples, or a joint that arrives against the way that its count last changed. A tick that's miscounted in the step of arrival can put the range off.
