@@ -11,14 +11,16 @@ None.
 5. Slack only holds a joint back. It never moves it against the motor, or further than the motor went.
 6. Ticks are reported as gained or lost only when every step between the two visits home was trusted.
 7. A mistake in my files is refused with its line, and a failed run never spoils my files.
-8. With a `switch` line, what was really gained or lost lies within what the report says, so a sound encoder is never blamed. That's provided the switch is as I described, the joint kept to its top speed and arrived the way that its count last changed, the motor didn't reverse between samples, and no tick was miscounted in a step of arrival.
+8. With a `switch` line, what was really gained or lost lies within what the report says, so a sound encoder is never blamed. That's provided the switch is as I described, the joint kept to its top speed and arrived the way that its count last changed, the motor didn't reverse between two counts, and no tick was miscounted in a step of arrival.
 9. On the same terms, a visit never changes a true count.
-10. A joint with no `switch` line gets exactly the answers that it got before there was such a setting.
+10. A joint with no `switch` line and no empty count gets exactly the answers that it got before there was such a setting.
+11. A row with no count never moves its joint, and is never shown as `certain`.
+12. A log with no empty count gets exactly the answers that it got before such rows were accepted.
 
 ## Other rules
 - A speed limit is rounded up to a whole tick, since a motor that's about to tick needs only part of one. A limit in deg/s or mm/s also lets the motor cross the slack at no cost in time. One in motor_rpm doesn't.
 - If the speed limit leaves no possibility at all, the sample is `too fast`, and is treated like an ambiguous gap.
-- The motor is taken not to reverse between two samples, however far apart they are. If it does, the count is still true, but the slack may be put on the wrong side, and a visit may report that as ticks gained or lost.
+- The motor is taken not to reverse between two counts, however far apart they are. If it does, the count is still true, but the slack may be put on the wrong side, and a visit may report that as ticks gained or lost.
 - At the start of a log and after a doubtful step, the slack is assumed to be taken up the way that the joint homes. That stands if the switch is pressed before the count has changed. If it's wrong, certain positions are off by up to the slack.
 - A visit corrects the count, and doesn't only report on it. So lost ticks spoil positions only until the next visit, and the position may jump either way there.
 - Times are taken as true, to the nearest nanosecond, and have to be within 292 years of 0. A joint's times may repeat but not go back. Different joints' rows may come in any order.
@@ -33,6 +35,10 @@ None.
 - The report is written last. If that fails, the exit code is 2, though the position log is complete.
 - Nothing is approximated to make it fit. Counts and unwrapped counts have to fit in 64 signed bits, and a joint is refused if its numbers over a common denominator need more than about 18 digits for a tick, the slack, the switch's width or the speed, or 30 for home.
 - Positions in degrees aren't reduced to one turn.
+
+### Rows with no count
+- A step runs from one count to the next, and the speed limit gets all the time between them. The joint may have moved while its encoder went unread, so timing the step from a row with no count would break rules 2 and 3.
+- A count of tabs, or one that's empty or blank inside quotes, is no count too.
 
 ### With a `switch` line
 - The switch is pressed from home to its width beyond home in the homing direction, both edges included. A width that isn't above 0, a wrong unit or a repeat is refused with its line.
