@@ -10,26 +10,38 @@ pub data Joint { name: Text, unit: Unit, counter: Counter, limit: SpeedLimit, dr
 pub data Sample { nanoseconds: Int, count: Int, is_home: Bool }
 
 // An `unhomed` joint has had no doubtful step, but its count runs from wherever the log began.
-pub type Status = unhomed | certain | uncertain
+// A certain position is shown as `held` when a row with no count repeats it.
+pub type Status = unhomed | certain | uncertain | held
 
 // A visit to the home switch. It's measured if every step since the last one was trusted, and then
 // `drift` is the ticks that the count has gained, or lost if it's negative. A switch that's `wide`
 // can only give a range.
 pub type Visit = measured(drift: i128) | unmeasured | wide(Finding)
 
-pub data Reading { pose: Pose, status: Status, doubt: Doubt?, visit: Visit? }
+pub data Reading {
+  pose: Pose,
+  status: Status,
+  doubt: Doubt?,
+  visit: Visit?,
+  has_count: Bool = true,
+}
 
 pub type BadSample = count_out_of_range | time_runs_backward
 
 pub type Tracker {
   pub readonly joint: Joint,
-  last: Sample? = none,
+  last: Sample? = none,  // the next step is timed from this, and not from a row with no count
+  last_row_nanoseconds: Int? = none,  // with a count or without
   pose: Pose,
   plays: PlayRange,  // while this has several, the pose's play is only an assumption
   status: Status = :unhomed,
   watch: Watch = Watch {},  // this is only used if the switch has a width
 }
   claim @joint.drive.allows(@pose) and @plays.has(@pose.play)
+  claim @status != :held
+  claim if @last is some(last) {
+    @last_row_nanoseconds is some(time) and last.nanoseconds <= time
+  }
   claim if @status == :certain { @plays == PlayRange.only(@pose.play) }
   claim (@watch.reference is not none)
     == (@status == :certain and @joint.drive.switch_width is not none)
@@ -47,6 +59,7 @@ pub type Tracker {
 
 pub fn Tracker.new(joint: Joint) -> Tracker {
   claim result.status == :unhomed and result.last is none and result.joint == joint
+  claim result.last_row_nanoseconds is none
 
   drive = joint.drive
   Tracker { joint, pose: Pose { ticks: 0, play: drive.homing_play() }, plays: drive.any_play() }
@@ -72,15 +85,23 @@ fn Tracker.is_parked(self, sample: Sample) -> Bool {
   @last is some(last) and last.is_home and sample.is_home and last.count == sample.count
 }
 
+spec fn Tracker.is_in_order(self, nanoseconds: Int) -> Bool {
+  @last_row_nanoseconds is not some(time) or time <= nanoseconds
+}
+
+fn Tracker.check_order(self, nanoseconds: Int) {
+  if @last_row_nanoseconds is some(time) and nanoseconds < time {
+    fail BadSample.time_runs_backward
+  }
+}
+
 fn Tracker.step_to(self, sample: Sample) -> Step {
-  claim succeeds
-    == (@joint.counter.has(sample.count)
-      and (@last is not some(last) or last.nanoseconds <= sample.nanoseconds))
+  claim succeeds == (@joint.counter.has(sample.count) and @is_in_order(sample.nanoseconds))
 
   if not @joint.counter.has(sample.count) { fail BadSample.count_out_of_range }
+  @check_order(sample.nanoseconds)
   last = @last else return Step { move: 0, doubt: none }
   elapsed = i128(sample.nanoseconds) - last.nanoseconds
-  if elapsed < 0 { fail BadSample.time_runs_backward }
   @joint.counter.step(last.count, sample.count, @joint.limit.reach(elapsed))
 }
 
@@ -136,14 +157,16 @@ pub fn Tracker.add(edit self, sample: Sample) -> Reading {
     @last == sample and @pose == result.pose and @status == result.status and @joint == old @joint
   }
 
+  claim if succeeds {
+    result.has_count and @last_row_nanoseconds == sample.nanoseconds
+  }
+
   // A sample is refused only if it's impossible, or the count would outgrow 64 bits.
   claim succeeds
     == (@joint.counter.has(sample.count)
+      and (old self).is_in_order(sample.nanoseconds)
       and if old @last is some(last) {
-        last.nanoseconds <= sample.nanoseconds
-          and Int.min_value()
-            <= (old @pose).ticks + @joint.step(last, sample).move
-            <= Int.max_value()
+        Int.min_value() <= (old @pose).ticks + @joint.step(last, sample).move <= Int.max_value()
       } else {
         true
       })
@@ -376,5 +399,14 @@ pub fn Tracker.add(edit self, sample: Sample) -> Reading {
   }
 
   (@last, @pose, @plays, @status, @watch) = (sample, reading.pose, plays, reading.status, watch)
+  @last_row_nanoseconds = sample.nanoseconds
   reading
+}
+
+// Repeats the joint's pose for a row that has no count.
+pub fn Tracker.hold(edit self, nanoseconds: Int) -> Reading {
+  @check_order(nanoseconds)
+  @last_row_nanoseconds = nanoseconds
+  status: Status = if @status == :certain { :held } else { @status }
+  Reading { pose: @pose, status, doubt: none, visit: none, has_count: false }
 }

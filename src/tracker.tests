@@ -92,3 +92,41 @@ test "impossible samples are refused" {
   expect readings([away(0, 256)]) fails BadSample.count_out_of_range
   expect readings([away(1, 0), away(0, 0)]) fails BadSample.time_runs_backward
 }
+
+test "a row with no count repeats the pose, and is never certain" {
+  var tracker = Tracker(joint)
+  first = tracker.hold(-1)
+  expect first.pose == Pose { ticks: 0, play: 4 } and first.status == :unhomed
+  for (sample, status) in [
+    (away(0, 10), Status.unhomed),
+    (home(1, 5), Status.held),
+    (away(2, 7), Status.held),
+    (away(9, 50), Status.uncertain),
+  ] {
+    pose = tracker.add(sample).pose
+    expect tracker.hold(sample.nanoseconds)
+      == Reading { pose, status, doubt: none, visit: none, has_count: false }
+  }
+}
+
+test "the next step is timed from the last count" {
+  // With only the last nanosecond to go by, this would be a certain wrap to -56.
+  var tracker = Tracker(joint)
+  _ = tracker.add(home(0, 0))
+  _ = tracker.hold(1)
+  reading = tracker.add(away(2, 200))
+  expect reading.pose.ticks == 200 and reading.doubt == :ambiguous
+}
+
+test "time can't go back to a row with no count, or from it" {
+  var tracker = Tracker(joint)
+  if each(false, true) {
+    _ = tracker.add(away(1, 0))
+    expect tracker.hold(0) fails BadSample.time_runs_backward
+  }
+
+  _ = tracker.hold(3)
+  expect tracker.hold(2) fails BadSample.time_runs_backward
+  expect tracker.add(away(2, 0)) fails BadSample.time_runs_backward
+  expect tracker.add(away(3, 0)).doubt is none
+}
