@@ -16,11 +16,14 @@ pub fn Conversion.new(joints: Map<Text, Joint>, notation: Notation) -> Conversio
 }
 
 fn track(edit tracker: Tracker, row: Row) -> Reading {
-  tracker.add(row.sample) catch failure {
+  match row.logged {
+    :counted(sample) => tracker.add(sample)
+    :no_count(nanoseconds) => tracker.hold(nanoseconds)
+  } catch failure {
     counter = tracker.joint.counter
     message = match failure {
-      BadSample(:count_out_of_range) =>
-        "the count {row.sample.count} is outside its counter, {counter.low}..{counter.high}"
+      BadSample(:count_out_of_range(count)) =>
+        "the count {count} is outside its counter, {counter.low}..{counter.high}"
       BadSample(:time_runs_backward) => "the time {row.time} is before its last sample's"
       CountOverflow(_) => "the unwrapped count doesn't fit in 64 bits"
     }

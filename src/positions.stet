@@ -32,6 +32,7 @@ pub fn Notation.distance(self, parts: i128, parts_per_unit: PartsPerUnit) -> Tex
 }
 
 fn event(reading: Reading) -> Text {
+  if not reading.has_count { return "no count" }
   match (reading.doubt, reading.visit) {
     (none, none) => ""
     (none, some(_)) => "home"

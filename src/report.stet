@@ -8,6 +8,7 @@ pub type JointReport {
   samples: Int = 0,
   uncertain: Int = 0,
   unhomed: Int = 0,
+  with_no_count: Int = 0,
   was_uncertain: Bool = false,
   last_visit_time: Text? = none,
   reference_time: Text? = none,  // of the visit that the next is compared with
@@ -64,6 +65,7 @@ fn JointReport.add_entry(edit self, row: Row, entry: Str) {
 
 pub fn JointReport.add(edit self, row: Row, reading: Reading, joint: Joint, notation: Notation) {
   @samples += 1
+  if not reading.has_count { @with_no_count += 1 }
   match reading.status {
     :uncertain => @uncertain += 1
     :unhomed => @unhomed += 1
@@ -83,7 +85,8 @@ pub fn JointReport.add(edit self, row: Row, reading: Reading, joint: Joint, nota
 
 pub fn JointReport.text(self, joint: Joint) -> Text {
   tick = Notation.exact.distance(joint.drive.tick, joint.drive.parts_per_unit)
-  counts = "{@samples.with_noun("sample")}, {@uncertain.with_commas()} uncertain, "
+  var counts = "{@samples.with_noun("sample")}, {@uncertain.with_commas()} uncertain, "
     + "{@unhomed.with_commas()} unhomed"
+  if @with_no_count > 0 { counts.add(", {@with_no_count.with_commas()} with no count") }
   "{joint.name} ({tick} {joint.unit.name} a tick): {counts}\n{@entries}"
 }

@@ -5,8 +5,11 @@ import ./fraction { Fraction }
 import ./robot { Mistake }
 import ./tracker { Sample }
 
+// A row with no count gives only its time. What it says of the switch is ignored.
+pub type Logged = counted(Sample) | no_count(nanoseconds: Int)
+
 // `time` is as the log wrote it, so that the output's rows can be matched with the log's.
-pub data Row { line: Int, time: Text, joint: Text, sample: Sample }
+pub data Row { line: Int, time: Text, joint: Text, logged: Logged }
 
 // Where the header put each column that's read. It may have others.
 type Columns { width: Size, time: Size, joint: Size, count: Size, home: Size }
@@ -42,26 +45,33 @@ fn LogReader.read_header(self) -> Columns {
   }
 }
 
+fn LogReader.read_count(self, cell: Str) -> Int? {
+  if cell.is_empty() { return none }
+  cell.to_int() else fail @mistake("the count `{cell}` isn't a signed 64-bit whole number")
+}
+
 fn LogReader.read_row(self, columns: Columns) -> Row {
   cells = @lines.row
   if cells.size != columns.width {
     fail @mistake("expected {columns.width} cells, as in the header, but found {cells.size}")
   }
 
-  (time, count) = (cells[columns.time].trim(), cells[columns.count].trim())
-  sample = Sample {
-    nanoseconds: read_nanoseconds(time)
-      else fail @mistake("the time `{time}` isn't a number of seconds within 292 years of 0"),
-    count: count.to_int()
-      else fail @mistake("the count `{count}` isn't a signed 64-bit whole number"),
-    is_home: match cells[columns.home].trim() {
-      "1" => true
-      "0" | "" => false
-      other => fail @mistake("home has to be 0, 1 or empty, and not `{other}`")
-    },
+  time = cells[columns.time].trim()
+  nanoseconds = read_nanoseconds(time)
+    else fail @mistake("the time `{time}` isn't a number of seconds within 292 years of 0")
+  count = @read_count(cells[columns.count].trim())
+  is_home = match cells[columns.home].trim() {
+    "1" => true
+    "0" | "" => false
+    other => fail @mistake("home has to be 0, 1 or empty, and not `{other}`")
   }
 
-  Row { line: @lines.line, time, joint: cells[columns.joint].trim(), sample }
+  logged: Logged = match count {
+    some(number) => :counted(Sample { nanoseconds, count: number, is_home })
+    none => :no_count(nanoseconds)
+  }
+
+  Row { line: @lines.line, time, joint: cells[columns.joint].trim(), logged }
 }
 
 fn LogReader.invalid(self, reason: csv.ErrorKind) -> Mistake {

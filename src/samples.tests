@@ -16,7 +16,13 @@ fn mistake_in(text: Str) -> Text {
 test "columns are found by name, and others are ignored" {
   sample = Sample { nanoseconds: 1_500_000_000, count: -7, is_home: true }
   expect rows_of("Home, note, count, joint, time\n\n1,\"a, b\", -7, wrist, 1.50\n")
-    == [Row { line: 3, time: "1.50", joint: "wrist", sample }]
+    == [Row { line: 3, time: "1.50", joint: "wrist", logged: :counted(sample) }]
+}
+
+test "a count that's empty or blank is no count, whatever the switch reads" {
+  (count, home) = (each("", "  ", "\t", `""`, `" "`), each("", "0", "1"))
+  expect rows_of("time,joint,count,home\n2,wrist,{count},{home}")
+    == [Row { line: 2, time: "2", joint: "wrist", logged: :no_count(2_000_000_000) }]
 }
 
 test "a line of spaces is blank" {
@@ -38,6 +44,11 @@ test "a mistake names its line" {
     ("0,a,1", "2: expected 4 cells, as in the header, but found 3"),
     ("nan,a,1,0", "2: the time `nan` isn't a number of seconds within 292 years of 0"),
     ("0,a,1.5,0", "2: the count `1.5` isn't a signed 64-bit whole number"),
+    ("0,a,NaN,0", "2: the count `NaN` isn't a signed 64-bit whole number"),
+    ("0,a,-,0", "2: the count `-` isn't a signed 64-bit whole number"),
+    ("0,a,", "2: expected 4 cells, as in the header, but found 3"),
+    (",a,,0", "2: the time `` isn't a number of seconds within 292 years of 0"),
+    ("0,a,,yes", "2: home has to be 0, 1 or empty, and not `yes`"),
     ("0,a,1,\n1,a,1,yes", "3: home has to be 0, 1 or empty, and not `yes`"),
     ("0,\"a,1,0\n1,a,1,0", "2: a quote isn't closed"),
   ] {

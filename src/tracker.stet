@@ -26,7 +26,7 @@ pub data Reading {
   has_count: Bool = true,
 }
 
-pub type BadSample = count_out_of_range | time_runs_backward
+pub type BadSample = count_out_of_range(count: Int) | time_runs_backward
 
 pub type Tracker {
   pub readonly joint: Joint,
@@ -98,7 +98,7 @@ fn Tracker.check_order(self, nanoseconds: Int) {
 fn Tracker.step_to(self, sample: Sample) -> Step {
   claim succeeds == (@joint.counter.has(sample.count) and @is_in_order(sample.nanoseconds))
 
-  if not @joint.counter.has(sample.count) { fail BadSample.count_out_of_range }
+  if not @joint.counter.has(sample.count) { fail BadSample.count_out_of_range(sample.count) }
   @check_order(sample.nanoseconds)
   last = @last else return Step { move: 0, doubt: none }
   elapsed = i128(sample.nanoseconds) - last.nanoseconds

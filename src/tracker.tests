@@ -89,7 +89,7 @@ test "a gap doesn't move a joint that's parked on its switch" {
 }
 
 test "impossible samples are refused" {
-  expect readings([away(0, 256)]) fails BadSample.count_out_of_range
+  expect readings([away(0, 256)]) fails BadSample.count_out_of_range(256)
   expect readings([away(1, 0), away(0, 0)]) fails BadSample.time_runs_backward
 }
 
