@@ -10,7 +10,15 @@ data Entry { joint: Name, wait: Small, change: Small, is_home: Bool, follows_bla
 
 // What the model made of a sample. `drift` is how far a visit to a point found the count from
 // home's, and `finding` is what's said of a visit to a wide switch.
-data Outcome { line: Int, time: Text, status: Text, doubt: Text?, drift: Int?, finding: Text? }
+data Outcome {
+  line: Int,
+  time: Text,
+  status: Text,
+  doubt: Text? = none,
+  drift: Int? = none,
+  finding: Text? = none,
+  has_count: Bool = true,
+}
 
 // A visit to a wide switch, its window, and how many trusted steps had been counted by then.
 data Reference { time: Text, window: List<Int>, steps: Int }
@@ -23,6 +31,7 @@ type Model {
   mechanism: Mechanism,
   milliseconds: Int = 0,
   count: Int = 0,
+  waited: Int = 0,  // eighths of a second since that count
   was_home: Bool = false,
   strayed: List<Int> = [0],  // the motor's places since its slack was assumed, from where it was
   moves: List<Int> = [],     // the ticks of each step since the start or the last doubtful one
@@ -49,9 +58,9 @@ fn Model.distance(self, grains: Int) -> Text {
 }
 
 // Turns the motor to a new count, and returns why that's doubtful, if it is.
-fn Model.turn_to(edit self, count: Int, wait: Small) -> Text? {
+fn Model.turn_to(edit self, count: Int) -> Text? {
   free = if @build.limits_motor { 0 } else { @mechanism.slack }
-  allowed_in_eighths = @build.grains_per_second() * wait + 8 * free
+  allowed_in_eighths = @build.grains_per_second() * @waited + 8 * free
 
   // A motor that's about to tick gets its first tick for next to nothing.
   moves = List
@@ -155,11 +164,17 @@ fn Model.compare(edit self, window: [Int], time: Str) -> Text {
   "{verb} {least} to {most} ticks ({near} to {far} {@build.unit()}) {since}"
 }
 
+fn Model.place(self) -> Text {
+  position = @distance(@build.home_grains() + @mechanism.joint)
+  "{@ticks()},{@mechanism.side()},{position},{@build.unit()}"
+}
+
 // Returns the entry's line in the log of counts, and its row in the position log.
 fn Model.add(edit self, entry: Entry, line: Int) -> (Text, Text) {
   count = (@count + entry.change - 6).floor_mod(@build.counter_size())
   parked = if @was_home and entry.is_home and count == @count { @mechanism } else { none }
-  doubt = if @outcomes.is_empty() { none } else { @turn_to(count, entry.wait) }
+  @waited += entry.wait
+  doubt = if @outcomes.any(outcome => outcome.has_count) { @turn_to(count) } else { none }
   var status: Text = @outcomes.last()?.status else "unhomed", drift: Int? = none
   var events = List<Text>()
   if doubt is some(label) {
@@ -191,12 +206,21 @@ fn Model.add(edit self, entry: Entry, line: Int) -> (Text, Text) {
   }
 
   if entry.is_home { @rises = [] }
-  (@count, @was_home) = (count, entry.is_home)
-  position = @distance(@build.home_grains() + @mechanism.joint)
-  place = "{@ticks()},{@mechanism.side()},{position},{@build.unit()}"
-  row = "{time},{@name},{place},{status},{events.join(" then ")}\n"
+  (@count, @waited, @was_home) = (count, 0, entry.is_home)
+  row = "{time},{@name},{@place()},{status},{events.join(" then ")}\n"
   @outcomes.push(Outcome { line, time, status, doubt, drift, finding })
   (@build.log_line(@name, @milliseconds, count, entry.is_home), row)
+}
+
+// The same, if the logger failed to read the entry's count.
+fn Model.add_unread(edit self, entry: Entry, line: Int) -> (Text, Text) {
+  @waited += entry.wait
+  @milliseconds += 125 * entry.wait
+  time = "{@milliseconds}e-3"
+  status: Text = @outcomes.last()?.status else "unhomed"
+  row = "{time},{@name},{@place()},{if status == "certain" { "held" } else { status }},no count\n"
+  @outcomes.push(Outcome { line, time, status, has_count: false })
+  ("{time},{@name},,{if entry.is_home { 1 } else { 0 }}", row)
 }
 
 // `so_far` ends with the visit.
@@ -217,8 +241,10 @@ fn Model.visit_text(self, so_far: [Outcome], drift: Int) -> Text {
 fn Model.report(self) -> Text {
   uncertain = @outcomes.count(outcome => outcome.status == "uncertain")
   unhomed = @outcomes.count(outcome => outcome.status == "unhomed")
+  unread = @outcomes.count(outcome => not outcome.has_count)
+  ending = if unread == 0 { "" } else { ", {unread} with no count" }
   var report = "{@name} ({@build.fraction_text(@signed_tick())} {@build.unit()} a tick): "
-    + "{@outcomes.size.with_noun("sample")}, {uncertain} uncertain, {unhomed} unhomed\n"
+    + "{@outcomes.size.with_noun("sample")}, {uncertain} uncertain, {unhomed} unhomed{ending}\n"
   for index, outcome in @outcomes {
     start = "  {outcome.time} s (line {outcome.line})"
     if outcome.doubt is some(label) and @outcomes[index - 1].status != "uncertain" {
@@ -237,14 +263,21 @@ fn Model.report(self) -> Text {
 
 fn Model.description(self) -> List<Text> { @build.description(@name) + @build.switch_lines(@width) }
 
-fn check_log(arm: Model, lift: Model, entries: [Entry]) {
+// `unread` says which entries lose their counts, as far as it goes.
+fn check_log(arm: Model, lift: Model, entries: [Entry], unread: [Bool] = []) {
   var models = [arm, lift]
   var lines = List<Text>(), rows = List<Text>()
-  for entry in entries {
+  for index, entry in entries {
     if entry.follows_blank_line { lines.push("") }
 
-    // The header is line 1.
-    (line, row) = models[Int(entry.joint)].add(entry, lines.size + 2)
+    edit model = models[Int(entry.joint)]
+    line_number = lines.size + 2  // the header is line 1
+    (line, row) = if unread.get(index) == true {
+      model.add_unread(entry, line_number)
+    } else {
+      model.add(entry, line_number)
+    }
+
     lines.push(line)
     rows.push(row)
   }
@@ -273,14 +306,25 @@ test "so does one for a robot with wide switches" (
   check_log(Model(:arm, arm, widths.0, notation), Model(:lift, lift, widths.1, notation), entries)
 }
 
+test "and a log that has rows with no count" (
+  arm: Build,
+  lift: Build,
+  width: Width,
+  notation: Notation,
+  rows: List<(Entry, Bool)>,
+) {
+  (entries, unread) = (rows.map(row => row.0), rows.map(row => row.1))
+  check_log(Model(:arm, arm, width, notation), Model(:lift, lift, none, notation), entries, unread)
+}
+
 // Few of the steps above are trusted for long enough to compare several visits with one reference.
 test "and one where every step is trusted" (
   drawn: Build,
   width: Width,
-  trips: List<List<(Small, Bool)>>,
+  trips: List<List<(Small, Bool, Bool)>>,
 ) {
   build = Build { ..drawn, extra_size: 12, speed: 48, limits_motor: true }
-  entries = trips.flat_map(trip => trip.map(((change, is_home)) => Entry {
+  entries = trips.flat_map(trip => trip.map(((change, is_home, _)) => Entry {
     joint: :arm,
     wait: 4,
     change,
@@ -288,5 +332,16 @@ test "and one where every step is trusted" (
     follows_blank_line: false,
   }))
 
-  check_log(Model(:arm, build, width, :exact), Model(:lift, build, none, :exact), entries)
+  lift = Model(:lift, build, none, :exact)
+  check_log(Model(:arm, build, width, :exact), lift, entries)
+
+  // A row that loses its count takes no time here, so that the step across it is trusted too.
+  unread = trips.flat_map(trip => trip.map(((_, _, is_unread)) => is_unread))
+  hurried = List.filled_by(entries.size, at => Entry {
+    ..entries[at],
+    wait: if unread[at] { 0 } else { 4 },
+  })
+
+  check_log(Model(:arm, build, width, :exact), lift, hurried, unread)
+  check_log(Model(:arm, build, none, :exact), lift, hurried, unread)
 }

@@ -226,6 +226,28 @@ test "the ticks that an encoder really gained or lost are reported" (
   expect report.contains("home, {if is_gain { "gained" } else { "lost" }} {ticks} tick")
 }
 
+// The logger failed to read the encoder for the latest sample.
+fn Rig.lose_count(edit self) { @lines[@lines.size - 1] = "{@milliseconds}e-3,j,,0" }
+
+// The motor may reverse unseen here, which can put the slack on the wrong side, but not the count.
+test "a certain count is true, however far the robot went while its encoder was unread" (
+  setup: Setup,
+  moves: List<(Move, Bool)>,
+) {
+  var rig = Rig(setup)
+  for (move, is_unread) in moves {
+    rig.wander([move])
+    if is_unread { rig.lose_count() }
+  }
+
+  (rows, _) = convert(rig.build.description("j"), rig.lines)
+  for index, row in rows {
+    expect not row.contains("too fast")
+    cells = row.split(',').list()
+    if cells[6] == "certain" { expect cells[2].to_int() == rig.truths[index].ticks }
+  }
+}
+
 // The robot wanders, and its encoder may slip by up to three ticks. Then it heads for its switch
 // with steps as long as `pace`.
 data Trip { pauses: Bool, moves: List<Move>, slip: Small?, pace: Move }
