@@ -32,7 +32,7 @@ pub type Tracker {
   pub readonly joint: Joint,
   last: Sample? = none,  // the next step is timed from this, and not from a row with no count
   last_row_nanoseconds: Int? = none,  // with a count or without
-  pose: Pose,
+  pub readonly pose: Pose,
   plays: PlayRange,  // while this has several, the pose's play is only an assumption
   status: Status = :unhomed,
   watch: Watch = Watch {},  // this is only used if the switch has a width
@@ -405,6 +405,36 @@ pub fn Tracker.add(edit self, sample: Sample) -> Reading {
 
 // Repeats the joint's pose for a row that has no count.
 pub fn Tracker.hold(edit self, nanoseconds: Int) -> Reading {
+  claim succeeds == (old self).is_in_order(nanoseconds)
+
+  // Only its time is kept, to check the next row's. The last count, when that was read and what's
+  // known of the switch are all as they were.
+  claim if fails {
+    identical(self, old self)
+  } else {
+    identical(self, Tracker { ..old self, last_row_nanoseconds: nanoseconds })
+  }
+
+  claim if succeeds {
+    result.pose == old @pose
+      and result.doubt is none
+      and result.visit is none
+      and not result.has_count
+  }
+
+  claim if succeeds {
+    (old @status, result.status) is (:certain, :held)
+      | (:uncertain, :uncertain)
+      | (:unhomed, :unhomed)
+  }
+
+  // Before the joint's first count, it's shown as a log begins.
+  claim if succeeds and @last is none {
+    result.status == :unhomed
+      and result.pose == Pose { ticks: 0, play: @joint.drive.homing_play() }
+      and @joint.drive.position(result.pose) == @joint.drive.home
+  }
+
   @check_order(nanoseconds)
   @last_row_nanoseconds = nanoseconds
   status: Status = if @status == :certain { :held } else { @status }
