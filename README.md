@@ -51,8 +51,8 @@ The setting has limits:
 - A certain position can be off by the size of the window and part of a tick, and a slip can hide within the two windows. Approach the switch slowly, or sample faster, to shrink them. If the log begins on the switch, or a gap ends there, the window is the whole switch and the slack.
 - A bounce that hides the first press makes the joint seem nearer the edge than it is. So can a logger that reads the switch well before the counter. Either can be reported as ticks gained or lost, and miscorrect the count. Later bounces do no harm, unless the joint turns back during one.
 - An edge that wanders, or a width that's wrong, looks like a slipping encoder too. Overstating the width is no safety margin, since it moves the far edge.
-- So does a motor that reverses between two samples, or a joint that arrives against the way that its count last changed. A tick that's miscounted in the step of arrival can put the range off.
-- A joint that crosses the whole switch between two samples makes no visit. A rotary joint's switch is only expected at home, and not a whole turn away.
+- So does a motor that reverses between two counts, or a joint that arrives against the way that its count last changed. A tick that's miscounted in the step of arrival can put the range off.
+- A joint that crosses the whole switch between two counts makes no visit. A rotary joint's switch is only expected at home, and not a whole turn away.
 
 ## The logs
 The log of counts is a CSV file with the columns `time` (in seconds), `joint`, `count` and `home` (1 while the switch is pressed, and otherwise 0 or empty), as in [example/counts.csv](example/counts.csv). The position log has a row for each of its rows:
@@ -64,8 +64,24 @@ The log of counts is a CSV file with the columns `time` (in seconds), `joint`, `
 
 - `ticks` is the unwrapped count, measured from home. Each visit home corrects it, if it has to.
 - `slack` is the way that the slack is taken up: `forward`, `backward`, or `loose` while the motor is crossing it. It's empty for a joint with no slack.
-- `status` is `certain` after a visit home. It's `uncertain` from a doubtful step until the next visit. A joint that has had neither is `unhomed`, and is shown as if the log began at home.
-- `event` marks a visit `home`, or a doubtful step. That's an `ambiguous gap` if the speed limit leaves several possible numbers of wraps, and `too fast` if it leaves none. No wrap is inferred across either.
+- `status` is `certain` after a visit home. It's `uncertain` from a doubtful step until the next visit. A joint that has had neither is `unhomed`, and is shown as if the log began at home. A row with no count shows `held` in place of `certain`.
+- `event` marks a visit `home`, a row with `no count`, or a doubtful step. That's an `ambiguous gap` if the speed limit leaves several possible numbers of wraps, and `too fast` if it leaves none. No wrap is inferred across either.
+
+### Rows with no count
+If your logger fails to read an encoder, it can leave `count` empty, or only spaces. That row repeats the ticks, slack and position of the joint's row before it. It keeps the status too, except that `certain` becomes `held`, since it's no measurement:
+
+    1.0,arm,20,forward,18.000000,deg,certain,
+    1.5,arm,20,forward,18.000000,deg,held,no count
+    2.0,arm,45,forward,43.000000,deg,certain,
+
+- Before a joint's first count, the row has 0 ticks, the homing slack and home's position, and is `unhomed`.
+- The next count goes on from the last one, as a single step over all the time between them. So a long run of these rows can end in an `ambiguous gap`. Don't fill the cells in by hand, which hides that gap and can give a wrong wrap. As in any step, the motor is taken not to have reversed.
+- The switch is taken to read as it did before, whatever `home` says. So the row is never a visit, and neither begins nor ends a press.
+- Its other cells are checked as usual, and a joint's times may not go back to it or from it. Any other count that isn't a whole number, such as `NaN`, is refused.
+
+The report counts these rows among the joint's samples, and as uncertain or unhomed if they show that. If there are any, it gives their number:
+
+    arm (1 deg a tick): 9 samples, 0 uncertain, 2 unhomed, 3 with no count
 
 [NOTES.md](NOTES.md) has the finer rules, and what's assumed about the switch and the slack.
 
@@ -73,10 +89,10 @@ The log of counts is a CSV file with the columns `time` (in seconds), `joint`, `
 From a joint's numbers:
 - The tick's size is exactly what its encoder, gears, belts and screw make it. The slack, home, the switch's width and the speed limit are exactly as given, in any of their units.
 
-For each step from one sample to the next:
+For each step from one count to the next:
 - A step is trusted exactly when the speed limit leaves one possibility, and no wrap is inferred otherwise.
 - If the joint kept to the top speed that you gave, and the encoder missed nothing, a trusted step is the number of ticks that really passed, and no step is called too fast. The motor may stop anywhere between two ticks.
-- After a doubtful step, a joint is uncertain until a sample has the switch pressed.
+- After a doubtful step, a joint is uncertain until a sample with a count has the switch pressed.
 - In a trusted step, slack never moves the joint against the motor or further than it, and holds it back by no more than the slack. A doubtful step sets it to the homing direction, unless the joint is parked at home.
 - If the position was less than a tick from the real joint's and the count is true, it still is after the motor has turned one way.
 - A joint refuses a sample only if its count is out of range, its time runs backward, or the unwrapped count outgrows 64 bits. That mistake gets the row's line, and no row changes another joint.
@@ -87,6 +103,11 @@ About positions and home:
 - A joint that's parked on its switch keeps its position through any pause in the log, if the counter reads the same afterward.
 - Ticks gained or lost are measured exactly when every step since the last visit was trusted.
 - Rounding to six places gives the nearest such number.
+
+About a row with no count:
+- It never moves its joint, and is never certain. It's held if the joint was certain, and otherwise keeps its status. No row with a count is held.
+- Before the joint's first count, it's as a log begins.
+- It's never a visit or a doubtful step. The joint remembers only its time, to refuse a later row that goes back.
 
 With a `switch` line:
 - Which samples are visits, each one's window, count and slack, the range of gains and the choice of reference are exactly as [NOTES.md](NOTES.md) gives them.
@@ -103,14 +124,15 @@ About your files:
 - The only change to any file is the save of the position log, and that comes after both inputs have been found to be other files.
 
 ## Where the proofs stop
-They're about numbers that have already been read, and end before those are written. They take one step at a time, so a whole run is only tested. They take the switch to be a point or as wide as you said, the motor not to reverse between two samples, and the slack to be as assumed at the start and after a doubtful step until the counts or an arrival settle it (see [NOTES.md](NOTES.md)).
+They're about numbers that have already been read, and end before those are written. They take one step at a time, so a whole run is only tested. They take the switch to be a point or as wide as you said, the motor not to reverse between two counts, and the slack to be as assumed at the start and after a doubtful step until the counts or an arrival settle it (see [NOTES.md](NOTES.md)).
 
 **Checked as it runs:** that a count is in its counter's range, that time doesn't run backward, and that nothing is left over when a fraction is reduced, since the library's greatest common divisor isn't proved.
 
 **Only tested:**
-- Reading both files, accepting every joint whose numbers fit, handing each sample to its joint, and writing the position log and the report. They're compared with a plain model, for two drawn joints with every kind of stage and unit, with and without a `switch` line, in both notations.
+- Reading both files, accepting every joint whose numbers fit, handing each sample to its joint, and writing the position log and the report. They're compared with a plain model, for two drawn joints with every kind of stage and unit, with and without a `switch` line and rows with no count, in both notations.
 - That certain positions are true over a whole run, and that ticks which were really gained or lost are reported. A simulated robot stops between ticks, and reaches home from either side, even just after a gap or the start of the log. It keeps within the assumptions above.
 - That a wide switch's report brackets every slip over a whole run, and that true counts stay true. The same robot crosses one at any pace, with gaps and an encoder that slips.
+- That certain counts stay true while the same robot moves with its encoder unread, and that deleting the rows with no count from a million changes none of the other positions.
 - That the line given for a mistake is the right one. The example's files are damaged at every byte.
 - That a save is all or nothing, through kills, power cuts and a failing disk.
 - That the built program stays exact over a million samples, blames no sound encoder for as many over a wide switch that bounces, and exits with 2 if its report can't be written.
