@@ -26,6 +26,7 @@ None.
 - Times are taken as true, to the nearest nanosecond, and have to be within 292 years of 0. A joint's times may repeat but not go back. Different joints' rows may come in any order.
 - Gears don't change the direction. Only `reversed` does.
 - "Gained" means that the counter read higher than it should at home, and "lost" lower, even on a reversed counter.
+- The report's numbers of samples have commas, as in 1,002, but its numbers of ticks don't.
 - The report lists only the first doubtful step of each uncertain stretch. The position log marks them all.
 - A doubtful step that ends at home is a visit, so its row is certain, and its event is, for example, `ambiguous gap then home`. If the switch was pressed before it too, and the counter reads the same, the joint is taken to have been parked, and keeps its count and its slack.
 - Both files have to be UTF-8, even in their comments.

@@ -18,3 +18,12 @@ test "the largest numbers are exact, and a count beyond them is refused" {
     message: "j: the unwrapped count doesn't fit in 64 bits",
   }
 }
+
+test "a thousand ticks are written without a comma" {
+  description = "joint j\nencoder 1 ticks/turn\ncounter 0..39\ntop_speed 720 motor_rpm"
+  lines = List.filled_by(
+    168,
+    at => "{5 * at}e-1,j,{(-6 * at).floor_mod(40)},{if at is 0 | 167 { 1 } else { 0 }}",
+  )
+  expect convert([description], lines).1.contains("home, lost 1002 ticks (360720 deg)")
+}

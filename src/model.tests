@@ -57,6 +57,9 @@ fn Model.distance(self, grains: Int) -> Text {
   "{sign}{millionths / 1_000_000}.{(millionths % 1_000_000).zero_pad(6)}"
 }
 
+// Unlike samples, ticks are written without commas.
+fn ticks_text(ticks: Int) -> Text { ticks.with_noun("tick").replace(",", "") }
+
 // Turns the motor to a new count, and returns why that's doubtful, if it is.
 fn Model.turn_to(edit self, count: Int) -> Text? {
   free = if @build.limits_motor { 0 } else { @mechanism.slack }
@@ -139,7 +142,7 @@ fn Model.compare(edit self, window: [Int], time: Str) -> Text {
   this_visit = Reference { time, window, steps: @moves.size }
   reference = @reference else {
     @reference = this_visit
-    placed = "placed to within {(window.size - 1).with_noun("tick")}"
+    placed = "placed to within {ticks_text(window.size - 1)}"
     last = @outcomes.last_where(outcome => outcome.finding is not none)
       else return "first visit, {placed}"
     return "can't tell what was gained or lost since {last.time} s, {placed}"
@@ -152,13 +155,13 @@ fn Model.compare(edit self, window: [Int], time: Str) -> Text {
   if least > 0 or window.size < reference.window.size { @reference = this_visit }
   since = "since {reference.time} s"
   if least == 0 {
-    return "no ticks gained or lost {since}, to within {most.with_noun("tick")}"
+    return "no ticks gained or lost {since}, to within {ticks_text(most)}"
   }
 
   verb = if gains[0] > 0 { "gained" } else { "lost" }
   (near, far) = (@distance(least * @build.tick()), @distance(most * @build.tick()))
   if least == most {
-    return "{verb} {most.with_noun("tick")} ({far} {@build.unit()}) {since}"
+    return "{verb} {ticks_text(most)} ({far} {@build.unit()}) {since}"
   }
 
   "{verb} {least} to {most} ticks ({near} to {far} {@build.unit()}) {since}"
@@ -235,7 +238,7 @@ fn Model.visit_text(self, so_far: [Outcome], drift: Int) -> Text {
   if drift == 0 { return "no ticks gained or lost {since}" }
   verb = if drift > 0 { "gained" } else { "lost" }
   distance = @distance(drift.abs() * @build.tick())
-  "{verb} {drift.abs().with_noun("tick")} ({distance} {@build.unit()}) {since}"
+  "{verb} {ticks_text(drift.abs())} ({distance} {@build.unit()}) {since}"
 }
 
 fn Model.report(self) -> Text {
