@@ -94,14 +94,15 @@ For each step from one count to the next:
 - If the joint kept to the top speed that you gave, and the encoder missed nothing, a trusted step is the number of ticks that really passed, and no step is called too fast. The motor may stop anywhere between two ticks.
 - After a doubtful step, a joint is uncertain until a sample with a count has the switch pressed.
 - In a trusted step, slack never moves the joint against the motor or further than it, and holds it back by no more than the slack. A doubtful step sets it to the homing direction, unless the joint is parked at home.
-- If the position was less than a tick from the real joint's and the count is true, it still is after the motor has turned one way.
-- A joint refuses a sample only if its count is out of range, its time runs backward, or the unwrapped count outgrows 64 bits. That mistake gets the row's line, and no row changes another joint.
+- While the count is true, a position that's less than a tick from the real joint's stays that close through any trusted step that isn't a visit.
+- A joint refuses a sample only if its count is out of range, its time runs backward, or the unwrapped count outgrows 64 bits. That mistake gets the row's line.
+- No row changes another joint.
 
 About positions and home:
 - Equal unwrapped counts, with the slack taken up the same way, give equal positions. That's home plus so many ticks, less the slack if it's taken up against the homing direction.
 - A joint's first sample has a count of 0 and is at home's position, whatever the counter reads.
 - A joint that's parked on its switch keeps its position through any pause in the log, if the counter reads the same afterward.
-- Ticks gained or lost are measured exactly when every step since the last visit was trusted.
+- A visit checks for ticks gained or lost if, and only if, there was an earlier visit and every step since the last one was trusted.
 - Rounding to six places gives the nearest such number.
 
 About a row with no count:
@@ -110,28 +111,32 @@ About a row with no count:
 - It's never a visit or a doubtful step. The joint remembers only its time, to refuse a later row that goes back.
 
 With a `switch` line:
-- Which samples are visits, each one's window, count and slack, the range of gains and the choice of reference are exactly as [NOTES.md](NOTES.md) gives them.
-- The window holds the true count, and a visit never changes a true count. That's if the switch is as you described, and the joint arrived the way that its count last changed, in a step with no reversal and no miscount. The motor may stop anywhere between two ticks.
-- If both a visit and its reference were on those terms, what was really gained or lost between them is within the range that's found. Putting that range into words, with the reference's time, is only tested.
+- The rules in [NOTES.md](NOTES.md) are followed exactly: which samples are visits, their windows, counts and slack, the range of gains, and which visit is the reference.
+- After a clean arrival, the window holds the true count, and the visit never changes a true count. The motor may stop anywhere between two ticks.
+- If a visit and its reference were both clean arrivals, what was really gained or lost between them is within the range that's found. Putting that range into words, with the reference's time, is only tested.
 
-Without one:
-- Each arrival at the switch is a visit. A switch that stays pressed is another only after a doubtful step.
+An arrival is *clean* if the switch is as you described, the joint was really off it at the count before, and it came on the way that its count last changed, with no reversal and no miscount in that step. A bounce can spoil that. If no trusted step has changed the count since the start or the last doubtful step, the joint only has to be on the switch.
+
+Without a `switch` line:
+- Each new press of the switch, in a row with a count, is a visit. A switch that stays pressed is another only after a doubtful step.
 - A visit after a trusted step leaves the slack alone, unless it was only assumed and the counts allow it to be taken up on just one side. Then it's set to that side.
-- Unless the joint is parked, a visit puts it less than a tick from home, and exactly there if the slack is taken up in the homing direction.
+- Unless the joint is parked, a visit shows it less than a tick from home, and exactly there if the slack is taken up in the homing direction.
 - Ticks gained or lost equal the correction to the count. There are none if the count already put the joint less than a tick from home.
 
 About your files:
-- The only change to any file is the save of the position log, and that comes after both inputs have been found to be other files.
+- No file is changed except by saving the position log, and that's done only after checking that `--out` isn't one of the inputs.
 
 ## Where the proofs stop
 They're about numbers that have already been read, and end before those are written. They take one step at a time, so a whole run is only tested. They take the switch to be a point or as wide as you said, the motor not to reverse between two counts, and the slack to be as assumed at the start and after a doubtful step until the counts or an arrival settle it (see [NOTES.md](NOTES.md)).
+
+`certain` is proved to mean that no wrap has been in doubt since a visit, and not that the encoder is sound. Only a visit can find a slip. With a `switch` line, a return home is no visit if the encoder missed the whole way back, so the joint stays certain and nothing is reported. [REVIEWS.md](REVIEWS.md) has that case and others.
 
 **Checked as it runs:** that a count is in its counter's range, that time doesn't run backward, and that nothing is left over when a fraction is reduced, since the library's greatest common divisor isn't proved.
 
 **Only tested:**
 - Reading both files, accepting every joint whose numbers fit, handing each sample to its joint, and writing the position log and the report. They're compared with a plain model, for two drawn joints with every kind of stage and unit, with and without a `switch` line and rows with no count, in both notations.
 - That certain positions are true over a whole run, and that ticks which were really gained or lost are reported. A simulated robot stops between ticks, and reaches home from either side, even just after a gap or the start of the log. It keeps within the assumptions above.
-- That a wide switch's report brackets every slip over a whole run, and that true counts stay true. The same robot crosses one at any pace, with gaps and an encoder that slips.
+- That each range in a wide switch's report holds the real slip over a whole run, and that true counts stay true. The same robot crosses one at any pace, with gaps and an encoder that slips.
 - That certain counts stay true while the same robot moves with its encoder unread, and that deleting the rows with no count from a million changes none of the other positions.
 - That the line given for a mistake is the right one. The example's files are damaged at every byte.
 - That a save is all or nothing, through kills, power cuts and a failing disk.
