@@ -34,3 +34,26 @@ I saw each of these. They follow the written rules, but could hurt a user. The w
 - Odd text: byte order marks, CRs, quotes, odd spellings of numbers, a header given twice, and files that are empty or cut short.
 - Files: `--out` that reaches an input by a symbolic link, a hard link or standard input; named pipes; a full disk; and the program piped into itself. No input was spoiled.
 - Size: 3 million rows with times from floats and over a million visits took 2.8 s, and 50,000 joints took 0.4 s.
+
+## 2027-01-07, second review, at 123eebb
+No new bug. I looked where the first review didn't: mostly at joints with no `switch` line, the description, the options and interrupted runs. The cases use the same joint and the same form of rows as above.
+
+### For the owner to decide
+I saw each of these. They follow the written rules, but could hurt a user. The worst is first.
+
+1. **Two ditto marks in a column of notes drop rows without a word.** With a fifth column, `0,0,1,ok` `0.5,30,0,"` `1,10,1,"` `1.5,30,0,` gives three rows and exit code 0. The visit at 1 s and its "gained 10 ticks" are gone, and the log ends at a `certain` 30 deg in place of 20. Marks further apart took 50,001 rows. In CSV that's one quoted cell, so it's allowed. Should a cell that spans lines get a warning?
+2. **A motor that springs back as it reaches a wide switch puts the joint at the wrong edge.** With `slack 5 deg` and `switch 10 deg`, `0,130,0` `1,101,0` `2,102,1` `3,130,0` is a joint that got home at a count of 100, and whose motor then relaxed by 2 ticks. It's "placed to within 1 tick" at -9 deg in place of 0, and ends `certain` at 19 deg in place of 25. README.md names this limit. But by the program's own count, the joint hadn't moved forward at all, since the slack was still loose. Should the way that it came be the way that its position last changed?
+3. **A counter that's reset is taken for motion.** With `counter 0..65535` in place of the joint's own, `0,100,1` `1,130,0` `11,0,0` is a controller that restarts while the joint rests at 30 deg. It shows a `certain` -100 deg, with no event. The wider the counter, the longer the silence that's trusted. Neither README.md nor NOTES.md mentions resets. Should the report list long silences?
+4. **One tick of drift while parked costs nearly the whole slack.** With `slack 5 deg`, take `0,100,1` `1,80,0` `2,105,1` `100,104,1` `101,125,0` `102,100,1`. It shows a `certain` 16 deg for a joint at 20, and then blames a sound encoder with "lost 4 ticks". It's right if the count at 100 s is 105, or if there's no pause. Should a joint still be parked if its count changed by less than the slack?
+5. **A trip away from home that's unread hides the visit that ends it.** In `0,100,1` `0.5,,0` `1,,0` `1.5,90,1` `2,110,0`, the log shows the switch released and pressed again. The joint is a `certain` -10 deg at home, and the 10 lost ticks aren't reported. The ticket asks for this. Should a release count even in a row with no count?
+6. **The first review's second gap is there without a `switch` line too.** `0,100,1` `1,50,1` `100,50,1` `101,60,0` `102,50,1` has a visit at a `certain` -50 deg. The next one says "lost 50 ticks (50.000000 deg) since 100 s", though they were lost in the first second.
+7. **Logs that have been through common tools are refused,** each with its line. That's so for a count of `0.0`, as pandas writes whole numbers once their column has an empty cell; for a spreadsheet's empty row, `,,,`; and for lines that end in CR CR LF, as Python's `csv` can write them on Windows.
+8. **A sound encoder can be blamed for a tick even if both visits were in the homing direction.** With `slack 2.8 ticks`, `0,100,0` `1,120,0` `2,118,1` `3,140,0` `4,118,1` is a joint that first overshoots home by 0.1 deg. The counter reads the same at both visits, but the report says "gained 1 tick". NOTES.md warns of this only for a visit from the far side.
+
+### What I tried
+- A physical robot with a point switch, in exact fractions: 20,000 joints, 439,000 rows and 79,000 measured visits. It had whole and fractional slack, reversed counters, gaps and slips, and came home from both sides. A sound encoder's positions and reports were wrong only after a visit had set the count from the far side, with a slack that was assumed or fractional, as NOTES.md warns.
+- Whether its reported slips add up to the real ones, at 16,597 visits that followed a long homing move, with the slack settled before the count was set. They did, allowing for that guessed tick, except in two joints. Both of those had slipped in the very step of their first arrival.
+- The description: odd numbers and ratios, names with commas, quotes, accents and `#`, 1,000 stages, and a 20-bit encoder behind five gears and a belt.
+- The log: line numbers after cells that span lines, times since 1970 and as small as 5e-324, 500 other columns, a quote left open over a million rows, and a tail of 50 MB of NULs. None took a second.
+- Options that are repeated, empty or mistyped; `--out` as a folder, a dangling link or standard output; and a log that arrives slowly through a pipe.
+- SIGINT, SIGTERM and SIGKILL during a save. The old file was kept each time, and the next run cleared away the hidden temporary file.
