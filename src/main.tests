@@ -542,3 +542,87 @@ test "a mistake after a row with no count names its line" with scenarios {
     expect run_command("robot log --out out") == refusal(1, "log:4: {message}")
   })
 }
+
+// A tick is a degree. It has no slack, and its switch is a point.
+const plain_arm = """
+  joint arm
+    encoder 360 ticks/turn
+    counter 0..255
+    top_speed 60 deg/s
+  """
+
+// Expects the run to succeed with these rows, and with this entry in its report.
+fn check_rows(robot_text: Str, log: Str, rows: Str, entry: Str) {
+  with_files(robot_text, log, () => {
+    outcome = run_command("robot log")
+    expect outcome.exit_code == 0
+    expect outcome.stdout == rows
+    expect outcome.stderr.contains("\n  {entry}\n")
+  })
+}
+
+test "an encoder that counts nothing on the way home is reported" with scenarios {
+  log = """
+    time,joint,count,home
+    0,arm,0,1
+    1,arm,50,0
+    2,arm,50,0
+    3,arm,50,1
+    4,arm,60,0
+    """
+  rows = """
+    time,joint,ticks,slack,position,unit,status,event
+    0,arm,0,,0.000000,deg,certain,home
+    1,arm,50,,50.000000,deg,certain,
+    2,arm,50,,50.000000,deg,certain,
+    3,arm,0,,0.000000,deg,certain,home
+    4,arm,10,,10.000000,deg,certain,
+
+    """
+  entry = "3 s (line 5): home, gained 48 to 52 ticks (48.000000 to 52.000000 deg) since 0 s"
+  check_rows("{plain_arm}\nswitch 2 deg", log, rows, entry)
+}
+
+test "so is a belt that skips on the switch" with scenarios {
+  log = """
+    time,joint,count,home
+    0,arm,100,1
+    1,arm,50,1
+    100,arm,50,1
+    101,arm,60,0
+    102,arm,51,0
+    103,arm,50,1
+    """
+  entries = """
+    arm (1 deg a tick): 6 samples, 0 uncertain, 0 unhomed
+      0 s (line 2): home, first visit, placed to within 2 ticks
+      1 s (line 3): home, lost 48 to 52 ticks (48.000000 to 52.000000 deg) since 0 s
+      100 s (line 4): ambiguous gap
+      100 s (line 4): home, can't tell what was gained or lost since 1 s, placed to within 2 ticks
+      103 s (line 7): home, no ticks gained or lost since 100 s, to within 2 ticks
+
+    """
+  check_output("{plain_arm}\nswitch 2 deg", log, "robot log --out out", entries)
+}
+
+test "a switch may release late by as much as the whole window, and no more" with scenarios {
+  log = """
+    time,joint,count,home
+    0,arm,101,0
+    1,arm,100,1
+    2,arm,109,1
+    3,arm,110,1
+    4,arm,120,0
+    """
+  rows = """
+    time,joint,ticks,slack,position,unit,status,event
+    0,arm,0,backward,0.000000,deg,unhomed,
+    1,arm,-1,backward,-1.000000,deg,certain,home
+    2,arm,8,forward,5.000000,deg,certain,
+    3,arm,3,forward,0.000000,deg,certain,home
+    4,arm,13,forward,10.000000,deg,certain,
+
+    """
+  entry = "3 s (line 5): home, gained 6 to 12 ticks (6.000000 to 12.000000 deg) since 1 s"
+  check_rows("{plain_arm}\nslack 3 deg\nswitch 2 deg", log, rows, entry)
+}
