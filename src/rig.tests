@@ -365,3 +365,46 @@ test "a wide switch finds a slip that's larger than both windows" (
   (_, report) = convert(rig.build.description("j") + rig.build.switch_lines(width), rig.lines)
   expect report.contains("home, {if is_gain { "gained" } else { "lost" }} 2 to 4 ticks")
 }
+
+// The robot wanders with a sound encoder, which may be dead for the way back to the switch. There
+// its belt skips by some ticks, for as many samples as `skips`.
+data Outing { moves: List<Move>, is_dead: Bool, skip: Small, skips: Small }
+
+fn Rig.go_out(edit self, width: Width, outing: Outing) {
+  for move in outing.moves { @pass(width, @grains(move)) }
+  while not @is_on_switch(width) {
+    grains = -@mechanism.joint.sign() * @outward() * @build.tick() / 8
+    var after = Rig { ..self, lines: [], truths: [] }
+    after.mechanism.turn(grains * @outward())
+    missed = if outing.is_dead { after.ticks() - @ticks() } else { 0 }
+    @move(grains, miscount: -missed, is_home: after.is_on_switch(width))
+  }
+
+  for _ in 0..outing.skips { @move(0, miscount: outing.skip - 6, is_home: true) }
+}
+
+test "a joint on a wide switch is never shown far from it, whatever its encoder does" (
+  setup: Setup,
+  width: Width,
+  outings: List<Outing>,
+) {
+  var rig = Rig(setup.without_gaps())
+  for outing in outings { rig.go_out(width, outing) }
+  (rows, report) = convert(rig.build.description("j") + rig.build.switch_lines(width), rig.lines)
+
+  // The whole window is at most this large. A slip can hide in it, in the reference's window, and
+  // in as much again, which is allowed for a late release.
+  size = (rig.build.width_grains(width) + rig.mechanism.slack).ceil_div(rig.build.tick()) + 1
+  errors =
+    List.filled_by(rows.size, at => whole(rows[at].split(',').list()[2]) - rig.truths[at].ticks)
+  for at in 1..rows.size {
+    if not rig.lines[at].ends_with(",1") { continue }
+    expect errors[at].abs() <= 3 * size
+
+    // Nor is a larger slip put right without a word.
+    slipped = errors[at - 1] + rig.truths[at].miscount - rig.truths[at - 1].miscount
+    if slipped.abs() > 3 * size {
+      expect report.contains("(line {at + 2}): home, {if slipped > 0 { "gained" } else { "lost" }}")
+    }
+  }
+}

@@ -26,6 +26,11 @@ pub data Reading {
   has_count: Bool = true,
 }
 
+// The report says that a wide switch found ticks gained or lost.
+spec fn Reading.reports_slip(self) -> Bool {
+  @visit is some(:wide(:compared(gains, _))) and (gains.low > 0 or gains.high < 0)
+}
+
 pub type BadSample = count_out_of_range(count: Int) | time_runs_backward
 
 pub type Tracker {
@@ -369,6 +374,26 @@ pub fn Tracker.add(edit self, sample: Sample) -> Reading {
           } else {
             true
           }
+      }
+    }
+  }
+
+  // A pressed switch never hides a large slip, however the joint got there. If the encoder has
+  // really `gained` more than the reference's window and twice the whole one, that's reported.
+  claim if succeeds
+      and result.doubt is none
+      and sample.is_home
+      and @joint.drive.switch_width is some(width)
+      and (old @watch).reference is some(before)
+      and not result.reports_slip() {
+    move = (old self).move_to(sample)
+    whole = switch.window(@joint.drive, width, none, 0)
+    every arrival: Arrival {
+      every gained: Int {
+        if arrival.fits(@joint.drive, none, move)
+            and before.low <= arrival.true_count - move + gained <= before.high {
+          gained.abs() <= before.size() + 2 * whole.size()
+        }
       }
     }
   }
