@@ -1,7 +1,7 @@
 # Notes
 
 ## Open questions
-None.
+- Should a parked joint keep a count that's outside the window? It does, and its visit becomes the reference. So a belt that skips on the switch a little at a time, with a pause after each skip, is never found to be far off. With `switch 2 deg` and 1 deg a tick, the rows (`time,count,home`) `0,100,1` `1,96,1` `100,96,1` `101,92,1` end at a `certain` -8 deg, and the report says only "can't tell" at 100 s.
 
 ## Rules that must always hold
 1. The same unwrapped count, with the slack taken up the same way, always gives me exactly the same position.
@@ -15,7 +15,8 @@ None.
 9. On the same terms, a visit never changes a true count.
 10. A joint with no `switch` line and no empty count gets exactly the answers that it got before there was such a setting.
 11. A row with no count never moves its joint, and is never shown as `certain`.
-12. A log with no empty count gets exactly the answers that it got before such rows were accepted.
+12. A log with no empty count gets exactly the answers that it got before such rows were accepted, apart from rule 13.
+13. With a `switch` line, a joint never shows `certain` on a pressed switch, with nothing reported, when its count is *far off* (see below).
 
 ## Other rules
 - A speed limit is rounded up to a whole tick, since a motor that's about to tick needs only part of one. A limit in deg/s or mm/s also lets the motor cross the slack at no cost in time. One in motor_rpm doesn't.
@@ -43,8 +44,10 @@ None.
 
 ### With a `switch` line
 - The switch is pressed from home to its width beyond home in the homing direction, both edges included. A width that isn't above 0, a wrong unit or a repeat is refused with its line.
-- A pressed sample is a visit if the joint was unhomed or uncertain, or the step was doubtful. Otherwise it's one only if the position has both risen and fallen since the last pressed sample, counting this step before any correction. Leaving the switch measures nothing.
-- The joint came the way that its count last changed, and the visit takes the slack up that way. It's between the edge that it meets first that way and this step's ticks past that edge, but not beyond the other edge. If no trusted step has changed the count since the start or the last doubtful step, it's anywhere on the switch with any slack. The *window* is the counts that this allows, rounded outward to whole ticks, and its size is its highest count less its lowest.
+- A pressed sample is an *arrival* if the joint was unhomed or uncertain, the step was doubtful, or the position has both risen and fallen since the last pressed sample, counting this step before any correction. Every arrival is a visit. Leaving the switch measures nothing.
+- A joint that arrives came the way that its count last changed, and the visit takes the slack up that way. It's between the edge that it meets first that way and this step's ticks past that edge, but not beyond the other edge. The *window* is the counts that this allows, rounded outward to whole ticks, and its size is its highest count less its lowest.
+- The *whole window* is the one for anywhere on the switch with any slack, and a visit that uses it leaves the slack alone. An arrival uses it if no trusted step has changed the count since the start or the last doubtful step.
+- Any other pressed sample is compared with the reference, using the whole window. The count is *far off* if the smallest possible gain or loss is more than that window's size. Then the sample is a visit with that window, and otherwise it's no visit.
 - A visit keeps a count that's in the window. Otherwise a trusted count moves to the window's nearer end, and any other becomes the window's count nearest 0. A parked joint keeps its count, even outside the window.
 - A first visit, or the first after a doubtful step, becomes the *reference*, and gives its window's size. "Can't tell" is since the last visit.
 - Any other visit is compared with the reference, and is "since" that one. The possible gains are any count in the reference's window, shifted by the ticks counted since without corrections, less any count in this visit's window. If they include 0, the report gives the largest gain or loss possible, even if that's "to within 0 ticks". Otherwise it gives their range, the smaller amount first, or their one number.

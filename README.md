@@ -45,14 +45,17 @@ With the line, a visit works out a *window* of possible counts, from the edge th
     5 s (line 7): home, no ticks gained or lost since 2 s, to within 5 ticks
     8 s (line 10): home, lost 1 to 7 ticks (1.000000 to 7.000000 deg) since 2 s
 
-Visits are compared with the same reference until one finds ticks gained or lost, has a smaller window or follows a doubtful step. So a slow creep adds up until it shows. While a joint is certain, a press is a new visit only if its position has both risen and fallen since the last pressed sample.
+Visits are compared with the same reference until one finds ticks gained or lost, has a smaller window or follows a doubtful step. So a slow creep adds up until it shows. While a joint is certain, a press is a new visit if its position has both risen and fallen since the last pressed sample.
+
+Any other pressed sample is checked against the *whole window*, which is for anywhere on the switch with any slack. It's a visit if the smallest possible gain or loss is more than that window's size. That finds an encoder that died on the way home, or a belt that skips on the switch.
 
 The setting has limits:
-- A certain position can be off by the size of the window and part of a tick, and a slip can hide within the two windows. Approach the switch slowly, or sample faster, to shrink them. If the log begins on the switch, or a gap ends there, the window is the whole switch and the slack.
+- A certain position can be off by the size of the window and part of a tick, and a slip can hide within the two windows. Approach the switch slowly, or sample faster, to shrink them. If the log begins on the switch, or a gap ends there, the visit uses the whole window.
+- Real switches release late, so a press with no rise and fall before it isn't a visit while the smallest possible gain or loss is at most the whole window's size. A dead encoder or a skipping belt that's off by no more than that goes unreported, and the joint stays `certain`. A switch that releases later than that, or a stray press far from home, is taken for a slip.
 - A bounce that hides the first press makes the joint seem nearer the edge than it is. So can a logger that reads the switch well before the counter. Either can be reported as ticks gained or lost, and miscorrect the count. Later bounces do no harm, unless the joint turns back during one.
 - An edge that wanders, or a width that's wrong, looks like a slipping encoder too. Overstating the width is no safety margin, since it moves the far edge.
 - So does a motor that reverses between two counts, or a joint that arrives against the way that its count last changed. A tick that's miscounted in the step of arrival can put the range off.
-- A joint that crosses the whole switch between two counts makes no visit. A rotary joint's switch is only expected at home, and not a whole turn away.
+- A joint that crosses the whole switch between two counts makes no visit. A rotary joint's switch is only expected at home, so a press that's a whole turn away is taken for a slip.
 
 ## The logs
 The log of counts is a CSV file with the columns `time` (in seconds), `joint`, `count` and `home` (1 while the switch is pressed, and otherwise 0 or empty), as in [example/counts.csv](example/counts.csv). The position log has a row for each of its rows:
@@ -113,9 +116,10 @@ About a row with no count:
 With a `switch` line:
 - The rules in [NOTES.md](NOTES.md) are followed exactly: which samples are visits, their windows, counts and slack, the range of gains, and which visit is the reference.
 - After a clean arrival, the window holds the true count, and the visit never changes a true count. The motor may stop anywhere between two ticks.
+- A pressed sample whose smallest possible gain or loss is more than the whole window's size always finds ticks gained or lost, unless the step was doubtful. So does one whose real slip since a true reference is more than that reference's window and twice the whole one.
 - If a visit and its reference were both clean arrivals, what was really gained or lost between them is within the range that's found. Putting that range into words, with the reference's time, is only tested.
 
-An arrival is *clean* if the switch is as you described, the joint was really off it at the count before, and it came on the way that its count last changed, with no reversal and no miscount in that step. A bounce can spoil that. If no trusted step has changed the count since the start or the last doubtful step, the joint only has to be on the switch.
+An arrival is *clean* if the switch is as you described, the joint was really off it at the count before, and it came on the way that its count last changed, with no reversal and no miscount in that step. A bounce can spoil that. For a visit that uses the whole window, the joint only has to be on the switch.
 
 Without a `switch` line:
 - Each new press of the switch, in a row with a count, is a visit. A switch that stays pressed is another only after a doubtful step.
@@ -129,7 +133,7 @@ About your files:
 ## Where the proofs stop
 They're about numbers that have already been read, and end before those are written. They take one step at a time, so a whole run is only tested. They take the switch to be a point or as wide as you said, the motor not to reverse between two counts, and the slack to be as assumed at the start and after a doubtful step until the counts or an arrival settle it (see [NOTES.md](NOTES.md)).
 
-`certain` is proved to mean that no wrap has been in doubt since a visit, and not that the encoder is sound. Only a visit can find a slip. With a `switch` line, a return home is no visit if the encoder missed the whole way back, so the joint stays certain and nothing is reported. [REVIEWS.md](REVIEWS.md) has that case and others.
+`certain` is proved to mean that no wrap has been in doubt since a visit, and not that the encoder is sound. Only a visit can find a slip. [REVIEWS.md](REVIEWS.md) has cases that follow the rules and could still mislead you.
 
 **Checked as it runs:** that a count is in its counter's range, that time doesn't run backward, and that nothing is left over when a fraction is reduced, since the library's greatest common divisor isn't proved.
 
@@ -137,6 +141,7 @@ They're about numbers that have already been read, and end before those are writ
 - Reading both files, accepting every joint whose numbers fit, handing each sample to its joint, and writing the position log and the report. They're compared with a plain model, for two drawn joints with every kind of stage and unit, with and without a `switch` line and rows with no count, in both notations.
 - That certain positions are true over a whole run, and that ticks which were really gained or lost are reported. A simulated robot stops between ticks, and reaches home from either side, even just after a gap or the start of the log. It keeps within the assumptions above.
 - That each range in a wide switch's report holds the real slip over a whole run, and that true counts stay true. The same robot crosses one at any pace, with gaps and an encoder that slips.
+- That the same robot is never shown far from a wide switch that it's pressing, over a run with no gaps, when its encoder dies or its belt skips.
 - That certain counts stay true while the same robot moves with its encoder unread, and that deleting the rows with no count from a million changes none of the other positions.
 - That the line given for a mistake is the right one. The example's files are damaged at every byte.
 - That a save is all or nothing, through kills, power cuts and a failing disk.

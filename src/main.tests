@@ -626,3 +626,21 @@ test "a switch may release late by as much as the whole window, and no more" wit
   entry = "3 s (line 5): home, gained 6 to 12 ticks (6.000000 to 12.000000 deg) since 1 s"
   check_rows("{plain_arm}\nslack 3 deg\nswitch 2 deg", log, rows, entry)
 }
+
+test "a visit with the whole window leaves the slack loose" with scenarios {
+  log = """
+    time,joint,count,home
+    0,arm,100,1
+    1,arm,140,0
+    2,arm,139,1
+    """
+  rows = """
+    time,joint,ticks,slack,position,unit,status,event
+    0,arm,0,backward,0.000000,deg,certain,home
+    1,arm,40,forward,37.000000,deg,certain,
+    2,arm,3,loose,1.000000,deg,certain,home
+
+    """
+  entry = "2 s (line 4): home, gained 34 to 44 ticks (34.000000 to 44.000000 deg) since 0 s"
+  check_rows("{plain_arm}\nslack 3 deg\nswitch 2 deg", log, rows, entry)
+}

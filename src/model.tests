@@ -110,11 +110,11 @@ fn Model.came_forward(self) -> Bool? {
 }
 
 // Lists the counts that put the motor less than a tick from somewhere that it may be.
-fn Model.window(self, width: Width) -> List<Int> {
+fn Model.window(self, width: Width, came_forward: Bool?) -> List<Int> {
   (low, high) = @build.edges(width)
   (slack, tick) = (@mechanism.slack, @build.tick())
   step = (@moves.last() else 0).abs() * tick
-  (least, most) = match @came_forward() {
+  (least, most) = match came_forward {
     some(true) => (low, min(low + step, high))
     some(false) => (max(high - step, low) - slack, high - slack)
     none => (low - slack, high)
@@ -129,12 +129,29 @@ fn Model.motor_at(self, ticks: Int) -> Int {
   @build.homed_mechanism().motor + ticks * @signed_tick()
 }
 
-fn Model.place_in(edit self, window: [Int], is_trusted: Bool) {
+fn Model.place_in(edit self, window: [Int], came_forward: Bool?, is_trusted: Bool) {
   target = if is_trusted or window.has(@ticks()) { @ticks() } else { 0 }
   ticks = window.min_by(other => (other - target).abs()) else panic("a window isn't empty")
+  play = match came_forward {
+    some(true) => 0
+    some(false) => @mechanism.slack
+    none => @mechanism.joint - @mechanism.motor
+  }
+
   @mechanism.motor = @motor_at(ticks)
-  is_forward = @came_forward() else @build.homes_forward
-  @mechanism.joint = @mechanism.motor + if is_forward { 0 } else { @mechanism.slack }
+  @mechanism.joint = @mechanism.motor + play
+}
+
+// Lists what may have been gained since the reference, by a joint that's now in this window.
+fn Model.gains(self, reference: Reference, window: [Int]) -> List<Int> {
+  counted = @moves[reference.steps..].sum()
+  reference.window.flat_map(then => window.map(now => then + counted - now))
+}
+
+// The smallest possible gain or loss is more than the whole window's size.
+fn Model.is_far_off(self, width: Width) -> Bool {
+  whole = @window(width, came_forward: none)
+  @gains(@reference else return false, whole).all(gain => gain.abs() > whole.size - 1)
 }
 
 // Returns what the report says of a visit to a wide switch.
@@ -148,8 +165,7 @@ fn Model.compare(edit self, window: [Int], time: Str) -> Text {
     return "can't tell what was gained or lost since {last.time} s, {placed}"
   }
 
-  counted = @moves[reference.steps..].sum()
-  gains = reference.window.flat_map(then => window.map(now => then + counted - now))
+  gains = @gains(reference, window)
   amounts = gains.map(gain => gain.abs()).sorted()
   (least, most) = (amounts[0], amounts[amounts.size - 1])
   if least > 0 or window.size < reference.window.size { @reference = this_visit }
@@ -190,9 +206,11 @@ fn Model.add(edit self, entry: Entry, line: Int) -> (Text, Text) {
   var finding: Text? = none
   if @width is some(width) {
     has_turned = @rises.any(rise => rise > 0) and @rises.any(rise => rise < 0)
-    if entry.is_home and (status != "certain" or has_turned) {
-      window = @window(width)
-      @place_in(window, is_trusted: status == "certain")
+    has_arrived = status != "certain" or has_turned
+    if entry.is_home and (has_arrived or @is_far_off(width)) {
+      came_forward = if has_arrived { @came_forward() } else { none }
+      window = @window(width, came_forward)
+      @place_in(window, came_forward, is_trusted: status == "certain")
       @mechanism = parked else @mechanism
       (finding, status) = (@compare(window, time), "certain")
       events.push("home")

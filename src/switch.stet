@@ -115,7 +115,7 @@ proof fn true_count_is_allowed(
 }
 
 // Returns the counts that are possible for a joint that a step of `move` ticks has brought onto its
-// switch. `heading` is the way that it came, if that's known.
+// switch. `heading` is the way that it came, if that's known. With none, this is the whole window.
 pub fn window(drive: Drive, width: WidthParts, heading: Direction?, move: Move) -> Span {
   claim every ticks: Int {
     (result.low <= ticks <= result.high) == is_allowed(ticks, drive, width, heading, move)
@@ -175,12 +175,18 @@ pub fn Watch.follow(edit self, drive: Drive, move: Move, rise: i128) {
   }
 }
 
-// Notes a pressed sample, and returns whether it's a visit. A joint that hasn't turned back since
-// the last one is still passing over the switch, which may have bounced.
+// Notes a pressed sample, and returns whether it's an arrival. A joint that hasn't turned back
+// since the last one is still passing over the switch, which may have bounced.
 pub fn Watch.press(edit self) -> Bool {
-  is_visit = @reference is none or (@has_risen and @has_fallen)
+  is_arrival = @reference is none or (@has_risen and @has_fallen)
   (@has_risen, @has_fallen) = (false, false)
-  is_visit
+  is_arrival
+}
+
+// Returns whether the count has strayed from the `whole` window by more than a switch that releases
+// late could explain.
+pub fn Watch.has_strayed(self, whole: Span) -> Bool {
+  @reference is some(span) and max(span.low - whole.high, whole.low - span.high) > whole.size()
 }
 
 // Compares a visit's window with the reference. That's kept if it may still be right and is no

@@ -40,7 +40,7 @@ test "a reversed counter mirrors the window" {
 
 fn span(low: i128, high: i128) -> Span { Span { low, high } }
 
-test "a press is a visit at first, and then only once the joint has risen and fallen" {
+test "a press is an arrival at first, and then only once the joint has risen and fallen" {
   var watch = Watch {}
   expect watch.press()
   _ = watch.visit(span(-4, 0))

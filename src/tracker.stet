@@ -52,6 +52,7 @@ pub type Tracker {
     == (@status == :certain and @joint.drive.switch_width is not none)
   claim if @joint.drive.switch_width is none { @watch == Watch {} }
   claim if @last?.is_home == true { not @watch.has_risen and not @watch.has_fallen }
+  claim if @last?.is_home == true { not @is_far_off(0) }
   claim if @last is some(last) {
     @joint.counter.has(last.count) and (@status == :certain or not last.is_home)
   } else {
@@ -83,6 +84,32 @@ spec fn Tracker.move_to(self, sample: Sample) -> Move {
   require if @last is some(last) { last.nanoseconds <= sample.nanoseconds }
 
   if @last is some(last) { @joint.step(last, sample).move } else { 0 }
+}
+
+// How far that moves the joint. A sample that overflows the count is refused, and moves nothing.
+spec fn Tracker.rise(self, move: Move) -> Int {
+  moved = @joint.drive.moved(@pose, move) catch _ { return 0 }
+  @joint.drive.position(moved) - @joint.drive.position(@pose)
+}
+
+// A press of a wide switch is an arrival if trust was lost, or the joint has risen and fallen.
+spec fn Tracker.is_arrival(self, move: Move, doubt: Doubt?) -> Bool {
+  @status != :certain
+    or doubt is not none
+    or ((@watch.has_risen or @rise(move) > 0) and (@watch.has_fallen or @rise(move) < 0))
+}
+
+// After this move, the smallest gain or loss that the whole window allows is more than its size.
+spec fn Tracker.is_far_off(self, move: Move) -> Bool {
+  (some(width), some(reference)) = (@joint.drive.switch_width, @watch.reference) else return false
+  whole = switch.window(@joint.drive, width, none, 0)
+  size = whole.high - whole.low
+  reference.low + move - whole.high > size or reference.high + move - whole.low < -size
+}
+
+// The way that a visit takes the joint to have come. With none, it uses the whole window.
+spec fn Tracker.came(self, move: Move, doubt: Doubt?, heading: Direction?) -> Direction? {
+  if @is_arrival(move, doubt) { heading } else { none }
 }
 
 // The switch is pressed, as it was at the last sample, and the counter hasn't changed.
@@ -137,15 +164,18 @@ fn Tracker.visit_wide(
   width: WidthParts,
   edit watch: Watch,
 ) -> (Pose, Visit)? {
-  if not watch.press() { return none }
   drive = @joint.drive
-  window = switch.window(drive, width, watch.heading, move)
+  is_arrival = watch.press()
+  heading = if is_arrival { watch.heading } else { none }
+  window = switch.window(drive, width, heading, move)
+  if not is_arrival and not watch.has_strayed(window) { return none }
   home = if @is_parked(sample) {
     @pose
   } else {
     is_usable = counted.status == :certain or window.has(counted.pose.ticks)
     ticks = window.nearest(if is_usable { counted.pose.ticks } else { 0 })
-    Pose { ticks: Int(ticks), play: drive.play_moving(watch.heading else drive.homing) }
+    play = if heading is some(direction) { drive.play_moving(direction) } else { counted.pose.play }
+    Pose { ticks: Int(ticks), play }
   }
 
   (home, :wide(watch.visit(window)))
@@ -287,18 +317,14 @@ pub fn Tracker.add(edit self, sample: Sample) -> Reading {
   }
 
   // The rest is about a switch that has a width. The heading is the way that a trusted step last
-  // changed the count, and a press is a visit if trust was lost or the joint has risen and fallen.
+  // changed the count.
   claim if succeeds and not is_point {
     move = (old self).move_to(sample)
-    rise =
-      @joint.drive.position(@joint.drive.moved(old @pose, move)) - @joint.drive.position(old @pose)
+    rise = (old self).rise(move)
     (has_risen, has_fallen) =
       ((old @watch).has_risen or rise > 0, (old @watch).has_fallen or rise < 0)
-    is_trusted = old @status == :certain and result.doubt is none
     is_away = not sample.is_home and result.doubt is none
-    (result.visit is not none)
-        == (sample.is_home and (not is_trusted or (has_risen and has_fallen)))
-      and (@watch.has_risen, @watch.has_fallen) == (is_away and has_risen, is_away and has_fallen)
+    (@watch.has_risen, @watch.has_fallen) == (is_away and has_risen, is_away and has_fallen)
       and @watch.heading
         == if result.doubt is not none {
           none
@@ -311,11 +337,22 @@ pub fn Tracker.add(edit self, sample: Sample) -> Reading {
         }
   }
 
-  // A visit takes up the slack the way that the joint came, and keeps a count that's in the window.
-  // Otherwise a trusted count moves to the nearer end, and any other is the one nearest 0.
+  // A press is a visit if it's an arrival, or if the count is far off. Then the slip is reported.
+  claim if succeeds and not is_point {
+    move = (old self).move_to(sample)
+    is_far_off = result.doubt is none and (old self).is_far_off(move)
+    (result.visit is not none)
+        == (sample.is_home and ((old self).is_arrival(move, result.doubt) or is_far_off))
+      and (result.reports_slip() or not (sample.is_home and is_far_off))
+  }
+
+  // A visit takes up the slack the way that the joint came, or leaves it if that isn't known. It
+  // keeps a count that's in the window. Otherwise a trusted count moves to the nearer end, and any
+  // other is the one nearest 0.
   claim if succeeds and @joint.drive.switch_width is some(width) and result.visit is not none {
     move = (old self).move_to(sample)
-    window = switch.window(@joint.drive, width, @watch.heading, move)
+    came = (old self).came(move, result.doubt, @watch.heading)
+    window = switch.window(@joint.drive, width, came, move)
     counted = (old @pose).ticks + move
     is_trusted = old @status == :certain and result.doubt is none
     target = if is_trusted or window.has(counted) { counted } else { 0 }
@@ -323,7 +360,14 @@ pub fn Tracker.add(edit self, sample: Sample) -> Reading {
       result.pose == old @pose
     } else {
       result.pose.ticks == max(window.low, min(target, window.high))
-        and result.pose.play == @joint.drive.play_moving(@watch.heading else @joint.drive.homing)
+        and result.pose.play
+          == if came is some(direction) {
+            @joint.drive.play_moving(direction)
+          } else if result.doubt is none {
+            @joint.drive.moved(old @pose, move).play
+          } else {
+            @joint.drive.homing_play()
+          }
     }
   }
 
@@ -333,7 +377,8 @@ pub fn Tracker.add(edit self, sample: Sample) -> Reading {
       and @joint.drive.switch_width is some(width)
       and @watch.reference is some(after) {
     move = (old self).move_to(sample)
-    window = switch.window(@joint.drive, width, @watch.heading, move)
+    came = (old self).came(move, result.doubt, @watch.heading)
+    window = switch.window(@joint.drive, width, came, move)
     match (result.visit, (old @watch).reference) {
       (some(:wide(:placed(size))), _) => size == window.high - window.low and after == window
       (some(:wide(:compared(gains, is_new))), some(before)) => gains.low
@@ -349,9 +394,9 @@ pub fn Tracker.add(edit self, sample: Sample) -> Reading {
   // A visit never changes a true count.
   claim if succeeds and result.visit is not none {
     move = (old self).move_to(sample)
+    came = (old self).came(move, result.doubt, @watch.heading)
     every arrival: Arrival {
-      if arrival.fits(@joint.drive, @watch.heading, move)
-          and (old @pose).ticks + move == arrival.true_count {
+      if arrival.fits(@joint.drive, came, move) and (old @pose).ticks + move == arrival.true_count {
         result.pose.ticks == arrival.true_count
       }
     }
@@ -362,8 +407,9 @@ pub fn Tracker.add(edit self, sample: Sample) -> Reading {
   // count plus whatever has been `gained` since.
   claim if succeeds and result.visit is some(:wide(finding)) and @watch.reference is some(after) {
     move = (old self).move_to(sample)
+    came = (old self).came(move, result.doubt, @watch.heading)
     every arrival: Arrival {
-      if arrival.fits(@joint.drive, @watch.heading, move) {
+      if arrival.fits(@joint.drive, came, move) {
         (finding is :compared(_, false) or after.low <= arrival.true_count <= after.high)
           and if finding is :compared(gains, _) and (old @watch).reference is some(before) {
             every gained: Int {
@@ -392,7 +438,7 @@ pub fn Tracker.add(edit self, sample: Sample) -> Reading {
       every gained: Int {
         if arrival.fits(@joint.drive, none, move)
             and before.low <= arrival.true_count - move + gained <= before.high {
-          gained.abs() <= before.size() + 2 * whole.size()
+          gained.abs() <= before.high - before.low + 2 * (whole.high - whole.low)
         }
       }
     }
