@@ -644,3 +644,24 @@ test "a visit with the whole window leaves the slack loose" with scenarios {
   entry = "2 s (line 4): home, gained 34 to 44 ticks (34.000000 to 44.000000 deg) since 0 s"
   check_rows("{plain_arm}\nslack 3 deg\nswitch 2 deg", log, rows, entry)
 }
+
+test "ditto marks are refused, and take no row with them" with scenarios {
+  log = """
+    time,joint,count,home,note
+    0,arm,0,1,"ok, homed"
+    0.5,arm,30,0,"
+    1,arm,10,1,"
+    1.5,arm,30,0,
+
+    """
+  with_files(plain_arm, log, () => {
+    expect run_command("robot log --out out") == refusal(1, "log:3: a quote isn't closed")
+    expect read_file("out") is none
+  })
+}
+
+test "so is a quote that the header leaves open" with scenarios {
+  with_files(plain_arm, "\ntime,joint,count,home,\"note\n0,arm,0,1,\"\n1,arm,9,0,\n", () => {
+    expect run_command("robot log --out out") == refusal(1, "log:2: a quote isn't closed")
+  })
+}
