@@ -59,3 +59,33 @@ test "a mistake names its line" {
   expect mistake_in("time,joint,count") == "1: the header has no column named `home`"
   expect mistake_in("time,Time,joint,count,home") == "1: two columns are named `time`"
 }
+
+// What people type in a column of notes.
+table Note | text: Str | is_cell: Bool {
+  empty    | ""        | true
+  word     | `ok`      | true
+  quoted   | `"a, b"`  | true
+  escaped  | `"5"" x"` | true
+  ditto    | `"`       | false
+  opening  | `"a`      | false
+  closing  | `b"`      | false
+  reopened | `"a""`    | false
+}
+
+test "each line gets a row of its own, or the first that can't is refused" (
+  heading: Note,
+  notes: List<Note?>,
+) {
+  var lines: List<Text> = ["time,joint,count,home,{heading.text}"]
+  for note in notes {
+    lines.push(if note is some(typed) { "0,a,1,0,{typed.text}" } else { "" })
+  }
+
+  log = lines.join("\n")
+  if ([some(heading)] + notes).find_where(note => note?.is_cell == false) is some(index) {
+    expect mistake_in(log).starts_with("{index + 1}: ")
+  } else {
+    numbers = List.filled_by(notes.size, index => index + 2)
+    expect rows_of(log).map(row => row.line) == numbers.filter(line => notes[line - 2] is not none)
+  }
+}
