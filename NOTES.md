@@ -13,10 +13,11 @@
 7. A mistake in my files is refused with its line, and a failed run never spoils my files.
 8. With a `switch` line, what was really gained or lost lies within what the report says, so a sound encoder is never blamed. That's provided the switch is as I described, the joint kept to its top speed and arrived the way that its count last changed, the motor didn't reverse between two counts, and no tick was miscounted in a step of arrival.
 9. On the same terms, a visit never changes a true count.
-10. A joint with no `switch` line and no empty count gets exactly the answers that it got before there was such a setting.
+10. A joint with no `switch` line and no empty count gets exactly the answers that it got before there was such a setting, apart from rule 14.
 11. A row with no count never moves its joint, and is never shown as `certain`.
-12. A log with no empty count gets exactly the answers that it got before such rows were accepted, apart from rule 13.
+12. A log with no empty count gets exactly the answers that it got before such rows were accepted, apart from rules 13 and 14.
 13. With a `switch` line, a joint never shows `certain` on a pressed switch, with nothing reported, when its count is *far off* (see below).
+14. If a run succeeds, every line after the header that isn't blank has its own row in the position log.
 
 ## Other rules
 - A speed limit is rounded up to a whole tick, since a motor that's about to tick needs only part of one. A limit in deg/s or mm/s also lets the motor cross the slack at no cost in time. One in motor_rpm doesn't.

@@ -58,7 +58,7 @@ The setting has limits:
 - A joint that crosses the whole switch between two counts makes no visit. A rotary joint's switch is only expected at home, so a press that's a whole turn away is taken for a slip.
 
 ## The logs
-The log of counts is a CSV file with the columns `time` (in seconds), `joint`, `count` and `home` (1 while the switch is pressed, and otherwise 0 or empty), as in [example/counts.csv](example/counts.csv). The position log has a row for each of its rows:
+The log of counts is a CSV file with the columns `time` (in seconds), `joint`, `count` and `home` (1 while the switch is pressed, and otherwise 0 or empty), as in [example/counts.csv](example/counts.csv). A row is one line, so a quote that isn't closed on the line where it opens is refused, in the header too. The position log has a row for each row of the log:
 
     time,joint,ticks,slack,position,unit,status,event
     0.0,shoulder,0,backward,-10.000000,deg,certain,home
@@ -143,6 +143,7 @@ They're about numbers that have already been read, and end before those are writ
 - That each range in a wide switch's report holds the real slip over a whole run, and that true counts stay true. The same robot crosses one at any pace, with gaps and an encoder that slips.
 - That the same robot is never shown far from a wide switch that it's pressing, over a run with no gaps, when its encoder dies or its belt skips.
 - That certain counts stay true while the same robot moves with its encoder unread, and that deleting the rows with no count from a million changes none of the other positions.
+- That every line of the log that isn't blank gets its own row, or is refused, whatever quotes its notes have.
 - That the line given for a mistake is the right one. The example's files are damaged at every byte.
 - That a save is all or nothing, through kills, power cuts and a failing disk.
 - That the built program stays exact over a million samples, blames no sound encoder for as many over a wide switch that bounces, and exits with 2 if its report can't be written.

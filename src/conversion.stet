@@ -56,10 +56,10 @@ fn Conversion.add_row(edit self, row: Row) -> Text {
   positions.row(row.time, state.tracker.joint, reading, @notation)
 }
 
-// Returns the position log's row, if this line ends a sample's.
+// Returns the position log's row, unless this line is blank or is the header.
 pub fn Conversion.add_line(edit self, line: [u8]) -> Text? { @add_row(try @log.add_line(line)) }
 
-pub fn Conversion.end(edit self) { @log.end() }
+pub fn Conversion.end(self) { @log.end() }
 
 pub fn Conversion.report(self) -> Text {
   @states.map((_, state) => state.report.text(state.tracker.joint)).join("")

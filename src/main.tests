@@ -116,7 +116,7 @@ test "a mistake in the log names its line, and leaves the old output" with scena
 
 test "lines are counted as an editor counts them" with scenarios {
   with_tool(() => {
-    start = "\u{feff}time,joint,count,home,note\r\n\r\n0,arm,0,1,\"two\r\nlines\"\r\n \r\n"
+    start = "\u{feff}time,joint,count,home,note\r\n\r\n0,arm,0,1,\"a, b\"\r\n\r\n \r\n"
     write_file("log", start + "9,arm,0,0,\r\n")
     expect run_command("robot log").stderr
       .contains("\n  0 s (line 3): home, first visit\n  9 s (line 6): ambiguous gap\n")

@@ -74,14 +74,14 @@ fn LogReader.read_row(self, columns: Columns) -> Row {
   Row { line: @lines.line, time, joint: cells[columns.joint].trim(), logged }
 }
 
-fn LogReader.invalid(self, reason: csv.ErrorKind) -> Mistake {
-  Mistake { line: @lines.error_line(), message: "{reason.message()}" }
-}
+fn LogReader.invalid(self, reason: csv.ErrorKind) -> Mistake { @mistake("{reason.message()}") }
 
-// Returns none if the line doesn't end a sample's row.
+// Returns none if the line is blank or is the header.
 pub fn LogReader.add_line(edit self, line: [u8]) -> Row? {
   match @lines.add_line(line) {
     :row => {}
+    // CSV lets a quoted cell run on, but it would swallow the rows below.
+    :need_input if @lines.is_mid_row() => fail @invalid(:unclosed_quote)
     :need_input => return none
     :invalid(reason) => fail @invalid(reason)
   }
@@ -92,8 +92,7 @@ pub fn LogReader.add_line(edit self, line: [u8]) -> Row? {
   none
 }
 
-pub fn LogReader.end(edit self) {
-  if @lines.end() is :invalid(reason) { fail @invalid(reason) }
+pub fn LogReader.end(self) {
   if @columns is none {
     fail Mistake { line: 1, message: "expected the header `time,joint,count,home`" }
   }
