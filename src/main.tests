@@ -665,3 +665,12 @@ test "so is a quote that the header leaves open" with scenarios {
     expect run_command("robot log --out out") == refusal(1, "log:2: a quote isn't closed")
   })
 }
+
+const cut_short = "this row has no line ending, so it may be cut short"
+
+test "a last count that may be cut short is refused" with scenarios {
+  with_files(plain_arm, "time,joint,home,count\n0,arm,1,200\n1,arm,0,240\n2,arm,0,24", () => {
+    expect run_command("robot log --out out") == refusal(1, "log:4: {cut_short}")
+    expect read_file("out") is none
+  })
+}
