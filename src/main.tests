@@ -674,3 +674,22 @@ test "a last count that may be cut short is refused" with scenarios {
     expect read_file("out") is none
   })
 }
+
+// Each of these times, names and counts is still a valid one if it loses its last byte.
+const uncut_logs: List<Text> = [
+  "time,joint,home,count\n0.25,arm2,1,200\n1.25,arm2,0,245\n",
+  "count,time,home,Joint\r\n200,0.25,1,arm2\r\n245,1.25,0,arm2\r\n",
+  "joint,note,count,home, time\narm2,,200,1,0.25\narm2,\"90°\",245,0,1.25\n",
+]
+
+test "a log that's cut at any byte gives no row that the whole log doesn't" with scenarios {
+  log = uncut_logs[each(0..uncut_logs.size)]
+  with_files("{plain_arm}\n{plain_arm.replace("arm", "arm2")}", log, () => {
+    rows = run_command("robot log").stdout
+    expect rows.count("\n") == 3
+    for size in 0..log.size {
+      write_file("cut", log.bytes[..size])
+      expect rows.starts_with(run_command("robot cut").stdout)
+    }
+  })
+}
