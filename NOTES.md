@@ -13,11 +13,12 @@
 7. A mistake in my files is refused with its line, and a failed run never spoils my files.
 8. With a `switch` line, what was really gained or lost lies within what the report says, so a sound encoder is never blamed. That's provided the switch is as I described, the joint kept to its top speed and arrived the way that its count last changed, the motor didn't reverse between two counts, and no tick was miscounted in a step of arrival.
 9. On the same terms, a visit never changes a true count.
-10. A joint with no `switch` line and no empty count gets exactly the answers that it got before there was such a setting, apart from rule 14.
+10. A joint with no `switch` line and no empty count gets exactly the answers that it got before there was such a setting, apart from rules 14 and 15.
 11. A row with no count never moves its joint, and is never shown as `certain`.
-12. A log with no empty count gets exactly the answers that it got before such rows were accepted, apart from rules 13 and 14.
+12. A log with no empty count gets exactly the answers that it got before such rows were accepted, apart from rules 13 to 15.
 13. With a `switch` line, a joint never shows `certain` on a pressed switch, with nothing reported, when its count is *far off* (see below).
 14. If a run succeeds, every line after the header that isn't blank has its own row in the position log.
+15. A time, a joint's name or a count that may be cut short is never believed.
 
 ## Other rules
 - A speed limit is rounded up to a whole tick, since a motor that's about to tick needs only part of one. A limit in deg/s or mm/s also lets the motor cross the slack at no cost in time. One in motor_rpm doesn't.
@@ -34,6 +35,7 @@
 - Both files have to be UTF-8, even in their comments.
 - A setting that's missing, or numbers with too many digits, are blamed on the `joint` line.
 - The log's columns may come in any order and in either case. Other columns, blank lines and spaces around a cell are ignored, but a space outside a cell's quotes is refused.
+- A last row that may be cut short is refused as that, whatever else is wrong with it. A CR alone is no line ending. A blank line or a header needs none.
 - The first mistake ends the run, with no report. `--out` then keeps its old contents, but rows that were already printed stay printed. `--out` can't name an input.
 - The report is written last. If that fails, the exit code is 2, though the position log is complete.
 - Nothing is approximated to make it fit. Counts and unwrapped counts have to fit in 64 signed bits, and a joint is refused if its numbers over a common denominator need more than about 18 digits for a tick, the slack, the switch's width or the speed, or 30 for home.

@@ -70,6 +70,11 @@ The log of counts is a CSV file with the columns `time` (in seconds), `joint`, `
 - `status` is `certain` after a visit home. It's `uncertain` from a doubtful step until the next visit. A joint that has had neither is `unhomed`, and is shown as if the log began at home. A row with no count shows `held` in place of `certain`.
 - `event` marks a visit `home`, a row with `no count`, or a doubtful step. That's an `ambiguous gap` if the speed limit leaves several possible numbers of wraps, and `too fast` if it leaves none. No wrap is inferred across either.
 
+### A log that's cut short
+A logger that's killed as it writes 245 can leave `24`. So if the last column is `time`, `joint` or `count`, a last row with no line ending is refused. Delete that row, or end its line if you know that it's whole.
+
+With any other last column, such a row is read as it stands. So a cut that takes the 1 from a last `home` cell goes unnoticed, and the switch reads as released.
+
 ### Rows with no count
 If your logger fails to read an encoder, it can leave `count` empty, or only spaces. That row repeats the ticks, slack and position of the joint's row before it. It keeps the status too, except that `certain` becomes `held`, since it's no measurement:
 
@@ -144,6 +149,7 @@ They're about numbers that have already been read, and end before those are writ
 - That the same robot is never shown far from a wide switch that it's pressing, over a run with no gaps, when its encoder dies or its belt skips.
 - That certain counts stay true while the same robot moves with its encoder unread, and that deleting the rows with no count from a million changes none of the other positions.
 - That every line of the log that isn't blank gets its own row, or is refused, whatever quotes its notes have.
+- That a log which is cut at any byte gives no false row, if its last column is `time`, `joint` or `count`.
 - That the line given for a mistake is the right one. The example's files are damaged at every byte.
 - That a save is all or nothing, through kills, power cuts and a failing disk.
 - That the built program stays exact over a million samples, blames no sound encoder for as many over a wide switch that bounces, and exits with 2 if its report can't be written.

@@ -190,9 +190,9 @@ pub fn convert(
 ) -> (List<Text>, Text) {
   var conversion = Conversion(robot.read_joints(description.join("\n")), notation)
   var rows = List<Text>()
-  _ = conversion.add_line("time,joint,count,home")
+  _ = conversion.add_line("time,joint,count,home\n")
   for line in lines {
-    if conversion.add_line(line) is some(row) { rows.push(row) }
+    if conversion.add_line("{line}\n") is some(row) { rows.push(row) }
   }
 
   conversion.end()

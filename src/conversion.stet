@@ -56,7 +56,7 @@ fn Conversion.add_row(edit self, row: Row) -> Text {
   positions.row(row.time, state.tracker.joint, reading, @notation)
 }
 
-// Returns the position log's row, unless this line is blank or is the header.
+// Takes a line with its ending, and returns its row in the position log if it has one.
 pub fn Conversion.add_line(edit self, line: [u8]) -> Text? { @add_row(try @log.add_line(line)) }
 
 pub fn Conversion.end(self) { @log.end() }

@@ -1,6 +1,7 @@
 // unwind ROBOT LOG [--out FILE] [--exact]
 import cli
 import io
+import streams
 import system
 import ./conversion { Conversion }
 import ./positions
@@ -55,11 +56,11 @@ fn run(options: Options) {
   joints = robot.read_joints(description) catch mistake { fail mistake_in(options.robot, mistake) }
 
   var conversion = Conversion(joints, if options.exact { :exact } else { :six_places })
-  var log = io.reader(options.log.path())
+  var log = io.reader(options.log.path()), lines = streams.LineReader.new(system.no_limit)
   io.save_or_print(options.out?.path(), add => {
     add(positions.header)
-    while log.read_line() is some(line) {
-      if conversion.add_line(line) is some(row) { add(row) }
+    while lines.next(() => log.next()) {
+      if conversion.add_line(lines.line_with_ending()) is some(row) { add(row) }
     }
 
     conversion.end()
@@ -81,6 +82,7 @@ fn main() -> u8 {
       Failure(:mistake(message)) => report_error(1, message)
       Failure(:bad_file(message)) => report_error(2, message)
       io.Error(error) => report_error(2, error.unquoted())
+      streams.LineTooLong(_) => panic("the log's lines are read with no limit")
     }
   }
 

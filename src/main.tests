@@ -693,3 +693,21 @@ test "a log that's cut at any byte gives no row that the whole log doesn't" with
     }
   })
 }
+
+test "a row that's cut at any byte is refused as cut short, whatever else is wrong with it"
+    with scenarios {
+  log = uncut_logs[each(0..uncut_logs.size)]
+  with_files("{plain_arm}\n{plain_arm.replace("arm", "arm2")}", log, () => {
+    for size in log.find_or_end('\n') + 1..log.size {
+      kept = log.bytes[..size]
+      write_file("cut", kept)
+      outcome = run_command("robot cut --out out")
+      line = 1 + kept.count(byte => byte == '\n')
+      if kept.ends_with("\n") {
+        expect outcome.exit_code == 0
+      } else {
+        expect outcome == refusal(1, "cut:{line}: {cut_short}")
+      }
+    }
+  })
+}

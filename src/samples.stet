@@ -14,6 +14,9 @@ pub data Row { line: Int, time: Text, joint: Text, logged: Logged }
 // Where the header put each column that's read. It may have others.
 type Columns { width: Size, time: Size, joint: Size, count: Size, home: Size }
 
+// A time, a name or a count that's cut short can pass for a whole one.
+fn Columns.needs_line_ending(self) -> Bool { [@time, @joint, @count].has(@width - 1) }
+
 pub type LogReader { lines: csv.LineReader, columns: Columns? = none }
 
 pub fn LogReader.new() -> LogReader { LogReader { lines: csv.line_reader(',') } }
@@ -74,19 +77,28 @@ fn LogReader.read_row(self, columns: Columns) -> Row {
   Row { line: @lines.line, time, joint: cells[columns.joint].trim(), logged }
 }
 
-fn LogReader.invalid(self, reason: csv.ErrorKind) -> Mistake { @mistake("{reason.message()}") }
+// Drops the line's ending, and a byte-order mark at the start of the log.
+fn content(line: [u8], is_first: Bool) -> [u8] {
+  rest = if is_first { line.strip_prefix("\u{feff}") else line } else { line }
+  rest.strip_suffix("\r\n") else rest.strip_suffix("\n") else rest
+}
 
-// Returns none if the line is blank or is the header.
+// Takes a line with its ending, which the last may lack. A blank line or the header gives none.
 pub fn LogReader.add_line(edit self, line: [u8]) -> Row? {
-  match @lines.add_line(line) {
-    :row => {}
+  fault: csv.ErrorKind? = match @lines.add_line(content(line, is_first: @lines.line == 0)) {
+    :row if @lines.row is [only] and only.is_blank() => return none
+    :row => none
     // CSV lets a quoted cell run on, but it would swallow the rows below.
-    :need_input if @lines.is_mid_row() => fail @invalid(:unclosed_quote)
+    :need_input if @lines.is_mid_row() => :unclosed_quote
     :need_input => return none
-    :invalid(reason) => fail @invalid(reason)
+    :invalid(reason) => reason
   }
 
-  if @lines.row is [only] and only.is_blank() { return none }
+  if not line.ends_with("\n") and @columns is some(columns) and columns.needs_line_ending() {
+    fail @mistake("this row has no line ending, so it may be cut short")
+  }
+
+  if fault is some(reason) { fail @mistake("{reason.message()}") }
   if @columns is some(columns) { return @read_row(columns) }
   @columns = @read_header()
   none

@@ -1,7 +1,10 @@
 fn rows_of(text: Str) -> List<Row> {
   var reader = LogReader(), rows = List<Row>()
-  for line in text.lines() {
-    if reader.add_line(line) is some(row) { rows.push(row) }
+  var rest = text
+  while not rest.is_empty() {
+    size = min(rest.find_or_end('\n') + 1, rest.size)
+    if reader.add_line(rest[..size]) is some(row) { rows.push(row) }
+    rest = rest[size..]
   }
 
   reader.end()
@@ -28,6 +31,25 @@ test "a count that's empty or blank is no count, whatever the switch reads" {
 test "a line of spaces is blank" {
   rows = rows_of(" \ntime,joint,count,home\n \t\n0,a,1,0\n  ")
   expect rows.map(row => row.line) == [4]
+}
+
+test "a last row needs no line ending if its last column is `home`, or isn't read" {
+  log = each(
+    "time,joint,count,home\n0,a,1,1",
+    "time,joint,home,count,note\n0,a,1,1,o",
+    "time,joint,home,count,\n0,a,1,1,",
+  )
+  expect rows_of(log).size == 1 and rows_of(log) == rows_of("{log}\n")
+}
+
+test "nor does a blank line, or a header with no rows" {
+  expect rows_of("time,joint,home,count\n0,a,1,1\n ").size == 1
+  expect rows_of("time,joint,home,count").is_empty()
+}
+
+test "a byte-order mark is dropped at the start of the log, and nowhere else" {
+  expect rows_of("{"\u{feff}".repeat(each(1, 2))}time,joint,count,home\n0,a,1,1\n").size == 1
+  expect mistake_in("time,joint,count,home\n\u{feff}0,a,1,1\n").starts_with("2: the time")
 }
 
 test "times are read to the nearest nanosecond" {
