@@ -711,3 +711,31 @@ test "a row that's cut at any byte is refused as cut short, whatever else is wro
     }
   })
 }
+
+test "a pause that ends on a bounce leaves the joint where it was" with scenarios {
+  log = """
+    time,joint,count,home
+    0,arm,101,0
+    1,arm,100,1
+    2,arm,93,1
+    100,arm,93,0
+    101,arm,92,1
+    102,arm,120,0
+    103,arm,101,0
+    104,arm,100,1
+    """
+  rows = """
+    time,joint,ticks,slack,position,unit,status,event
+    0,arm,0,,0.000000,deg,unhomed,
+    1,arm,-1,,-1.000000,deg,certain,home
+    2,arm,-8,,-8.000000,deg,certain,
+    100,arm,-8,,-8.000000,deg,uncertain,ambiguous gap
+    101,arm,-9,,-9.000000,deg,certain,home
+    102,arm,19,,19.000000,deg,certain,
+    103,arm,0,,0.000000,deg,certain,
+    104,arm,-1,,-1.000000,deg,certain,home
+
+    """
+  entry = "104 s (line 9): home, no ticks gained or lost since 101 s, to within 9 ticks"
+  check_rows("{plain_arm}\nswitch 10 deg", log, rows, entry)
+}
