@@ -408,3 +408,38 @@ test "a joint on a wide switch is never shown far from it, whatever its encoder 
     }
   }
 }
+
+// The switch reads as released at the end of a pause, and for these moves, wherever the joint is.
+// Some of the moves follow another pause.
+type Bounce = List<(Move, Bool)>
+
+fn Rig.bounce_after_pause(edit self, width: Width, bounce: Bounce) {
+  @pause()
+  @move(0)
+  for (move, pauses) in bounce {
+    if pauses { @pause() }
+    @milliseconds += 1
+    @move(@grains(move) / 4)
+  }
+
+  @pass(width, 0)
+}
+
+test "a switch that bounces after a pause blames no sound encoder, and changes no true count" (
+  setup: Setup,
+  width: Width,
+  trips: List<(Trip, Bounce?)>,
+) {
+  var rig = Rig(setup.without_gaps())
+  for (trip, bounce) in trips {
+    rig.travel(width, trip)
+    if bounce is some(moves) and rig.is_on_switch(width) {
+      rig.pass(width, 0)
+      rig.bounce_after_pause(width, moves)
+    }
+  }
+
+  (rows, report) = convert(rig.build.description("j") + rig.build.switch_lines(width), rig.lines)
+  rig.check_gains(report)
+  rig.check_true_counts(rows)
+}
