@@ -15,16 +15,17 @@
 9. On the same terms, a visit never changes a true count.
 10. A joint with no `switch` line and no empty count gets exactly the answers that it got before there was such a setting, apart from rules 14 and 15.
 11. A row with no count never moves its joint, and is never shown as `certain`.
-12. A log with no empty count gets exactly the answers that it got before such rows were accepted, apart from rules 13 to 15.
+12. A log with no empty count gets exactly the answers that it got before such rows were accepted, apart from rules 13 to 16.
 13. With a `switch` line, a joint never shows `certain` on a pressed switch, with nothing reported, when its count is *far off* (see below).
 14. If a run succeeds, every line after the header that isn't blank has its own row in the position log.
 15. A time, a joint's name or a count that may be cut short is never believed.
+16. With a `switch` line, if the switch was pressed before a doubtful step and the counter reads the same after it, the next visit uses the whole window, however many steps or gaps come first.
 
 ## Other rules
 - A speed limit is rounded up to a whole tick, since a motor that's about to tick needs only part of one. A limit in deg/s or mm/s also lets the motor cross the slack at no cost in time. One in motor_rpm doesn't.
 - If the speed limit leaves no possibility at all, the sample is `too fast`, and is treated like an ambiguous gap.
 - The motor is taken not to reverse between two counts, however far apart they are. If it does, the count is still true, but the slack may be put on the wrong side, and a visit may report that as ticks gained or lost.
-- At the start of a log and after a doubtful step, the slack is assumed to be taken up the way that the joint homes. That stands if the switch is pressed before the count has changed. If it's wrong, certain positions are off by up to the slack.
+- At the start of a log and after a doubtful step, the slack is assumed to be taken up the way that the joint homes. That stands if the switch is pressed before the count has changed, and a visit with the whole window doesn't mend it. If it's wrong, certain positions are off by up to the slack.
 - A visit corrects the count, and doesn't only report on it. So lost ticks spoil positions only until the next visit, and the position may jump either way there.
 - Times are taken as true, to the nearest nanosecond, and have to be within 292 years of 0. A joint's times may repeat but not go back. Different joints' rows may come in any order.
 - Gears don't change the direction. Only `reversed` does.
@@ -49,7 +50,7 @@
 - The switch is pressed from home to its width beyond home in the homing direction, both edges included. A width that isn't above 0, a wrong unit or a repeat is refused with its line.
 - A pressed sample is an *arrival* if the joint was unhomed or uncertain, the step was doubtful, or the position has both risen and fallen since the last pressed sample, counting this step before any correction. Every arrival is a visit. Leaving the switch measures nothing.
 - A joint that arrives came the way that its count last changed, and the visit takes the slack up that way. It's between the edge that it meets first that way and this step's ticks past that edge, but not beyond the other edge. The *window* is the counts that this allows, rounded outward to whole ticks, and its size is its highest count less its lowest.
-- The *whole window* is the one for anywhere on the switch with any slack, and a visit that uses it leaves the slack alone. An arrival uses it if no trusted step has changed the count since the start or the last doubtful step.
+- The *whole window* is the one for anywhere on the switch with any slack, and a visit that uses it leaves the slack alone. An arrival uses it if no trusted step has changed the count since the start or the last doubtful step, or if rule 16 says so.
 - Any other pressed sample is compared with the reference, using the whole window. The count is *far off* if the smallest possible gain or loss is more than that window's size. Then the sample is a visit with that window, and otherwise it's no visit.
 - A visit keeps a count that's in the window. Otherwise a trusted count moves to the window's nearer end, and any other becomes the window's count nearest 0. A parked joint keeps its count, even outside the window.
 - A first visit, or the first after a doubtful step, becomes the *reference*, and gives its window's size. "Can't tell" is since the last visit.

@@ -52,7 +52,8 @@ Any other pressed sample is checked against the *whole window*, which is for any
 The setting has limits:
 - A certain position can be off by the size of the window and part of a tick, and a slip can hide within the two windows. Approach the switch slowly, or sample faster, to shrink them. If the log begins on the switch, or a gap ends there, the visit uses the whole window.
 - Real switches release late, so a press with no rise and fall before it isn't a visit while the smallest possible gain or loss is at most the whole window's size. A dead encoder or a skipping belt that's off by no more than that goes unreported, and the joint stays `certain`. A switch that releases later than that, or a stray press far from home, is taken for a slip.
-- A bounce that hides the first press makes the joint seem nearer the edge than it is. So can a logger that reads the switch well before the counter. Either can be reported as ticks gained or lost, and miscorrect the count. Later bounces do no harm, unless the joint turns back during one.
+- A bounce that hides the first press makes the joint seem nearer the edge than it is. So can a logger that reads the switch well before the counter. Either can be reported as ticks gained or lost, and miscorrect the count.
+- A later bounce does no harm, unless the joint turns back during it or it meets a gap. If the switch was pressed before a gap and the counter reads the same after it, the joint may have stayed there. So its next visit uses the whole window, and it's uncertain until then. Where the counter changed, or the log begins on a bounce, nothing can tell a bounce from an arrival, and the joint may be placed at the switch's edge. The same goes for a bounce that began before the gap.
 - An edge that wanders, or a width that's wrong, looks like a slipping encoder too. Overstating the width is no safety margin, since it moves the far edge.
 - So does a motor that reverses between two counts, or a joint that arrives against the way that its count last changed. A tick that's miscounted in the step of arrival can put the range off.
 - A joint that crosses the whole switch between two counts makes no visit. A rotary joint's switch is only expected at home, so a press that's a whole turn away is taken for a slip.
@@ -122,6 +123,7 @@ With a `switch` line:
 - The rules in [NOTES.md](NOTES.md) are followed exactly: which samples are visits, their windows, counts and slack, the range of gains, and which visit is the reference.
 - After a clean arrival, the window holds the true count, and the visit never changes a true count. The motor may stop anywhere between two ticks.
 - A pressed sample whose smallest possible gain or loss is more than the whole window's size always finds ticks gained or lost, unless the step was doubtful. So does one whose real slip since a true reference is more than that reference's window and twice the whole one.
+- If the switch was pressed before a doubtful step and the counter reads the same after it, the next visit uses the whole window. So it keeps a true count, wherever on the switch the joint is.
 - If a visit and its reference were both clean arrivals, what was really gained or lost between them is within the range that's found. Putting that range into words, with the reference's time, is only tested.
 
 An arrival is *clean* if the switch is as you described, the joint was really off it at the count before, and it came on the way that its count last changed, with no reversal and no miscount in that step. A bounce can spoil that. For a visit that uses the whole window, the joint only has to be on the switch.
@@ -145,7 +147,7 @@ They're about numbers that have already been read, and end before those are writ
 **Only tested:**
 - Reading both files, accepting every joint whose numbers fit, handing each sample to its joint, and writing the position log and the report. They're compared with a plain model, for two drawn joints with every kind of stage and unit, with and without a `switch` line and rows with no count, in both notations.
 - That certain positions are true over a whole run, and that ticks which were really gained or lost are reported. A simulated robot stops between ticks, and reaches home from either side, even just after a gap or the start of the log. It keeps within the assumptions above.
-- That each range in a wide switch's report holds the real slip over a whole run, and that true counts stay true. The same robot crosses one at any pace, with gaps and an encoder that slips.
+- That each range in a wide switch's report holds the real slip over a whole run, and that true counts stay true. The same robot crosses one at any pace, with gaps, bounces that end them, and an encoder that slips.
 - That the same robot is never shown far from a wide switch that it's pressing, over a run with no gaps, when its encoder dies or its belt skips.
 - That certain counts stay true while the same robot moves with its encoder unread, and that deleting the rows with no count from a million changes none of the other positions.
 - That every line of the log that isn't blank gets its own row, or is refused, whatever quotes its notes have.

@@ -739,3 +739,27 @@ test "a pause that ends on a bounce leaves the joint where it was" with scenario
   entry = "104 s (line 9): home, no ticks gained or lost since 101 s, to within 9 ticks"
   check_rows("{plain_arm}\nswitch 10 deg", log, rows, entry)
 }
+
+test "the visit after such a pause uses the whole window, however late it comes" with scenarios {
+  log = """
+    time,joint,count,home
+    0,arm,100,1
+    100,arm,100,0
+    101,arm,130,0
+    200,arm,120,0
+    201,arm,99,0
+    202,arm,98,1
+    300,arm,97,0
+    301,arm,96,1
+    """
+  entries = """
+    arm (1 deg a tick): 8 samples, 5 uncertain, 0 unhomed
+      0 s (line 2): home, first visit, placed to within 10 ticks
+      100 s (line 3): ambiguous gap
+      202 s (line 7): home, can't tell what was gained or lost since 0 s, placed to within 10 ticks
+      300 s (line 8): ambiguous gap
+      301 s (line 9): home, can't tell what was gained or lost since 202 s, placed to within 1 tick
+
+    """
+  check_output("{plain_arm}\nswitch 10 deg", log, "robot log --out out", entries)
+}

@@ -34,8 +34,9 @@ type Model {
   waited: Int = 0,  // eighths of a second since that count
   was_home: Bool = false,
   strayed: List<Int> = [0],  // the motor's places since its slack was assumed, from where it was
-  moves: List<Int> = [],     // the ticks of each step since the start or the last doubtful one
-  rises: List<Int> = [],     // the joint's, since the last pressed sample
+  moves: List<Int> = [],  // the ticks of each step since the start or the last doubtful one
+  rises: List<Int> = [],  // the joint's, since the last pressed sample
+  has_paused_on_switch: Bool = false,  // since the last visit
   reference: Reference? = none,
   outcomes: List<Outcome> = [],
 }
@@ -206,9 +207,11 @@ fn Model.add(edit self, entry: Entry, line: Int) -> (Text, Text) {
   var finding: Text? = none
   if @width is some(width) {
     has_turned = @rises.any(rise => rise > 0) and @rises.any(rise => rise < 0)
+    if doubt is not none and @was_home and count == @count { @has_paused_on_switch = true }
     has_arrived = status != "certain" or has_turned
     if entry.is_home and (has_arrived or @is_far_off(width)) {
-      came_forward = if has_arrived { @came_forward() } else { none }
+      came_forward = if has_arrived and not @has_paused_on_switch { @came_forward() } else { none }
+      @has_paused_on_switch = false
       window = @window(width, came_forward)
       @place_in(window, came_forward, is_trusted: status == "certain")
       @mechanism = parked else @mechanism

@@ -154,12 +154,14 @@ pub fn window(drive: Drive, width: WidthParts, heading: Direction?, move: Move) 
 // and `gains` are the ticks that the count may have gained, or lost if they're negative.
 pub type Finding = placed(size: i128) | compared(gains: Span, is_new_reference: Bool)
 
-// What trusted steps have shown. It starts afresh after a doubtful one.
+// What trusted steps have shown. It starts afresh after a doubtful one, apart from
+// `may_have_stayed`, which lasts until the next press.
 pub data Watch {
   heading: Direction? = none,  // the way that the count last changed
   has_risen: Bool = false,     // since the last pressed sample
   has_fallen: Bool = false,
-  reference: Span? = none,  // its window, shifted by the ticks that were counted since
+  reference: Span? = none,        // its window, shifted by the ticks that were counted since
+  may_have_stayed: Bool = false,  // on its switch through a pause, which then ended on a bounce
 }
 
 // Follows a trusted step of `move` ticks, in which the position rose by `rise` parts.
@@ -175,12 +177,14 @@ pub fn Watch.follow(edit self, drive: Drive, move: Move, rise: i128) {
   }
 }
 
-// Notes a pressed sample, and returns whether it's an arrival. A joint that hasn't turned back
-// since the last one is still passing over the switch, which may have bounced.
-pub fn Watch.press(edit self) -> Bool {
+// Notes a pressed sample. Returns whether it's an arrival, and the way that the joint came over the
+// switch's edge, if that's known. A joint that hasn't turned back since the last press is still
+// passing over the switch, which may have bounced.
+pub fn Watch.press(edit self) -> (Bool, Direction?) {
   is_arrival = @reference is none or (@has_risen and @has_fallen)
-  (@has_risen, @has_fallen) = (false, false)
-  is_arrival
+  heading = if is_arrival and not @may_have_stayed { @heading } else { none }
+  (@has_risen, @has_fallen, @may_have_stayed) = (false, false, false)
+  (is_arrival, heading)
 }
 
 // Returns whether the count has strayed from the `whole` window by more than a switch that releases

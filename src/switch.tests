@@ -42,18 +42,18 @@ fn span(low: i128, high: i128) -> Span { Span { low, high } }
 
 test "a press is an arrival at first, and then only once the joint has risen and fallen" {
   var watch = Watch {}
-  expect watch.press()
+  expect watch.press() == (true, none)
   _ = watch.visit(span(-4, 0))
   watch.follow(arm, -5, rise: -50)
-  expect not watch.press()
+  expect watch.press() == (false, none)
 
   // The fall was before the last press, and crossing the slack isn't a fall.
   watch.follow(arm, 9, rise: 70)
   watch.follow(arm, -1, rise: 0)
-  expect not watch.press()
+  expect watch.press() == (false, none)
   watch.follow(arm, -9, rise: -80)
   watch.follow(arm, 3, rise: 10)
-  expect watch.press()
+  expect watch.press() == (true, :forward)
 }
 
 test "the heading is the way that the count last changed, even within the slack" {

@@ -53,6 +53,7 @@ pub type Tracker {
   claim if @joint.drive.switch_width is none { @watch == Watch {} }
   claim if @last?.is_home == true { not @watch.has_risen and not @watch.has_fallen }
   claim if @last?.is_home == true { not @is_far_off(0) }
+  claim if @watch.may_have_stayed { @status == :uncertain }
   claim if @last is some(last) {
     @joint.counter.has(last.count) and (@status == :certain or not last.is_home)
   } else {
@@ -109,13 +110,15 @@ spec fn Tracker.is_far_off(self, move: Move) -> Bool {
 
 // The way that a visit takes the joint to have come. With none, it uses the whole window.
 spec fn Tracker.came(self, move: Move, doubt: Doubt?, heading: Direction?) -> Direction? {
-  if @is_arrival(move, doubt) { heading } else { none }
+  if @is_arrival(move, doubt) and not @watch.may_have_stayed { heading } else { none }
 }
 
-// The switch is pressed, as it was at the last sample, and the counter hasn't changed.
-fn Tracker.is_parked(self, sample: Sample) -> Bool {
-  @last is some(last) and last.is_home and sample.is_home and last.count == sample.count
+// The switch was pressed at the last sample, and the counter hasn't changed.
+fn Tracker.has_rested(self, sample: Sample) -> Bool {
+  @last is some(last) and last.is_home and last.count == sample.count
 }
+
+fn Tracker.is_parked(self, sample: Sample) -> Bool { sample.is_home and @has_rested(sample) }
 
 spec fn Tracker.is_in_order(self, nanoseconds: Int) -> Bool {
   @last_row_nanoseconds is not some(time) or time <= nanoseconds
@@ -165,8 +168,7 @@ fn Tracker.visit_wide(
   edit watch: Watch,
 ) -> (Pose, Visit)? {
   drive = @joint.drive
-  is_arrival = watch.press()
-  heading = if is_arrival { watch.heading } else { none }
+  (is_arrival, heading) = watch.press()
   window = switch.window(drive, width, heading, move)
   if not is_arrival and not watch.has_strayed(window) { return none }
   home = if @is_parked(sample) {
@@ -337,6 +339,16 @@ pub fn Tracker.add(edit self, sample: Sample) -> Reading {
         }
   }
 
+  // A joint that was pressed before a doubtful step, and whose counter reads the same after it, may
+  // have stayed on its switch. Only a press ends that.
+  claim if succeeds and not is_point {
+    has_paused_there = result.doubt is not none
+      and (old @last)?.is_home == true
+      and (old @last)?.count == sample.count
+    @watch.may_have_stayed
+      == (not sample.is_home and (has_paused_there or (old @watch).may_have_stayed))
+  }
+
   // A press is a visit if it's an arrival, or if the count is far off. Then the slip is reported.
   claim if succeeds and not is_point {
     move = (old self).move_to(sample)
@@ -450,8 +462,10 @@ pub fn Tracker.add(edit self, sample: Sample) -> Reading {
   var status = @status, watch = @watch
   if step.doubt is not none {
     // Nothing is known of how the motor turned, so the slack is assumed, as it is at the start.
-    (pose.play, plays, watch) = (drive.homing_play(), drive.any_play(), Watch {})
-    status = :uncertain
+    (pose.play, plays, status) = (drive.homing_play(), drive.any_play(), :uncertain)
+    if drive.switch_width is not none {
+      watch = Watch { may_have_stayed: watch.may_have_stayed or @has_rested(sample) }
+    }
   } else if drive.switch_width is not none {
     watch.follow(drive, step.move, rise: drive.position(pose) - drive.position(@pose))
   }
