@@ -15,7 +15,9 @@ pub data Row { line: Int, time: Text, joint: Text, logged: Logged }
 type Columns { width: Size, time: Size, joint: Size, count: Size, home: Size }
 
 // A time, a name or a count that's cut short can pass for a whole one.
-fn Columns.needs_line_ending(self) -> Bool { [@time, @joint, @count].has(@width - 1) }
+fn Columns.needs_line_ending(self) -> Bool {
+  [@time, @joint, @count].any(column => column + 1 == @width)
+}
 
 pub type LogReader { lines: csv.LineReader, columns: Columns? = none }
 
