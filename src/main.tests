@@ -763,3 +763,24 @@ test "the visit after such a pause uses the whole window, however late it comes"
     """
   check_output("{plain_arm}\nswitch 10 deg", log, "robot log --out out", entries)
 }
+
+test "a log that has been through pandas, a spreadsheet and Windows is read" with scenarios {
+  log = "time,joint,count,home\r\r\n0,arm,200.0,1.0\r\r\n,,,\r\r\n1,arm,240.00,0.0\r\r\n"
+    + "1.5,arm,,\r\r\n2,arm,203.0,1"
+  rows = """
+    time,joint,ticks,slack,position,unit,status,event
+    0,arm,0,,0.000000,deg,certain,home
+    1,arm,40,,40.000000,deg,certain,
+    1.5,arm,40,,40.000000,deg,held,no count
+    2,arm,0,,0.000000,deg,certain,home
+
+    """
+  check_rows(plain_arm, log, rows, "2 s (line 6): home, gained 3 ticks (3.000000 deg) since 0 s")
+}
+
+test "but a count with a fraction is still refused" with scenarios {
+  with_files(plain_arm, "time,joint,count,home\n0,arm,200.0,1\n1,arm,240.5,0\n", () => {
+    expect run_command("robot log --out out")
+      == refusal(1, "log:3: the count `240.5` isn't a signed 64-bit whole number")
+  })
+}
