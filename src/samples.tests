@@ -111,3 +111,64 @@ test "each line gets a row of its own, or the first that can't is refused" (
     expect rows_of(log).map(row => row.line) == numbers.filter(line => notes[line - 2] is not none)
   }
 }
+
+type Few = Int where 0 <= it <= 3
+
+table Ending | text: Str {
+  unix       | "\n"
+  windows    | "\r\n"
+  doubled    | "\r\r\n"
+}
+
+table Blank | text: Str {
+  empty     | ""
+  spaces    | "  "
+  tab       | "\t"
+  quoted    | `" "`
+}
+
+// How a tool may write a row. `zeros` follow a point in its count, and in its `home` cell.
+data Spelling { blank_lines: List<List<Blank>>, zeros: (Few, Few), ending: Ending }
+
+fn with_zeros(number: Int, zeros: Few) -> Text {
+  if zeros == 0 { "{number}" } else { "{number}.{"0".repeat(zeros)}" }
+}
+
+// Adds the row to a log, after its blank lines.
+fn Spelling.write(self, edit log: Text, row: Str) {
+  for cells in @blank_lines {
+    log.add(cells.map(cell => cell.text).join(",") + @ending.text)
+  }
+
+  log.add(row + @ending.text)
+}
+
+test "a log has the same samples, however a tool spells it" (
+  header: Spelling,
+  samples: List<(Int, Bool, Spelling)>,
+) {
+  var log = "", expected = List<Row>()
+  header.write(edit log, "time,joint,home,count")
+  for (count, is_home, spelling) in samples {
+    home = with_zeros(if is_home { 1 } else { 0 }, spelling.zeros.1)
+    spelling.write(edit log, "0,a,{home},{with_zeros(count, spelling.zeros.0)}")
+    logged: Logged = :counted(Sample { nanoseconds: 0, count, is_home })
+    expected.push(Row { line: log.count("\n"), time: "0", joint: "a", logged })
+  }
+
+  expect rows_of(log) == expected
+}
+
+test "no other spelling is taken for a whole number, or for an empty cell" {
+  cell =
+    each("1.5", "1.", "1e0", "1e0.0", "1.0e0", "1.01", "1.10", "1.0.0", "1 .0", ".0", "-.0", ".")
+  expect mistake_in("time,joint,count,home\n0,a,{cell},0\n")
+    == "2: the count `{cell}` isn't a signed 64-bit whole number"
+  expect mistake_in("time,joint,count,home\n0,a,0,{cell}\n")
+    == "2: home has to be 0, 1 or empty, and not `{cell}`"
+}
+
+test "a row with anything in any cell isn't blank, and a stray CR ends no line" {
+  row = each(",,,,x", ",,,0,", ",a,,,", "0,a,1,0,\r\r\r", "0,a,1,0,\r0,a,1,0,")
+  expect mistake_in("time,joint,count,home,note\n{row}\n").starts_with("2: ")
+}
