@@ -13,9 +13,9 @@
 7. A mistake in my files is refused with its line, and a failed run never spoils my files.
 8. With a `switch` line, what was really gained or lost lies within what the report says, so a sound encoder is never blamed. That's provided the switch is as I described, the joint kept to its top speed and arrived the way that its count last changed, the motor didn't reverse between two counts, and no tick was miscounted in a step of arrival.
 9. On the same terms, a visit never changes a true count.
-10. A joint with no `switch` line and no empty count gets exactly the answers that it got before there was such a setting, apart from rules 14 and 15.
+10. A joint with no `switch` line and no empty count gets exactly the answers that it got before there was such a setting, apart from rules 14 and 15 and the spellings from common tools that README.md lists.
 11. A row with no count never moves its joint, and is never shown as `certain`.
-12. A log with no empty count gets exactly the answers that it got before such rows were accepted, apart from rules 13 to 16.
+12. A log with no empty count gets exactly the answers that it got before such rows were accepted, apart from rules 13 to 16 and those spellings.
 13. With a `switch` line, a joint never shows `certain` on a pressed switch, with nothing reported, when its count is *far off* (see below).
 14. If a run succeeds, every line after the header that isn't blank has its own row in the position log.
 15. A time, a joint's name or a count that may be cut short is never believed.
@@ -36,6 +36,8 @@
 - Both files have to be UTF-8, even in their comments.
 - A setting that's missing, or numbers with too many digits, are blamed on the `joint` line.
 - The log's columns may come in any order and in either case. Other columns, blank lines and spaces around a cell are ignored, but a space outside a cell's quotes is refused.
+- A blank line may have any number of cells, and may come before the header. Tabs count as spaces there, and a cell may be in quotes.
+- `.0` is refused as a count or as `home`, since it has no whole number before its point.
 - A last row that may be cut short is refused as that, whatever else is wrong with it. A CR alone is no line ending. A blank line or a header needs none.
 - The first mistake ends the run, with no report. `--out` then keeps its old contents, but rows that were already printed stay printed. `--out` can't name an input.
 - The report is written last. If that fails, the exit code is 2, though the position log is complete.

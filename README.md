@@ -71,6 +71,11 @@ The log of counts is a CSV file with the columns `time` (in seconds), `joint`, `
 - `status` is `certain` after a visit home. It's `uncertain` from a doubtful step until the next visit. A joint that has had neither is `unhomed`, and is shown as if the log began at home. A row with no count shows `held` in place of `certain`.
 - `event` marks a visit `home`, a row with `no count`, or a doubtful step. That's an `ambiguous gap` if the speed limit leaves several possible numbers of wraps, and `too fast` if it leaves none. No wrap is inferred across either.
 
+### Logs from common tools
+- A count or `home` cell that ends in a point and one or more zeros, such as `240.0`, is that whole number. `240.5`, `240.` and `2e2` are refused.
+- A row whose cells are all empty or spaces, such as `,,,`, is a blank line, and has no row in the position log.
+- A line ends in LF, CR LF or CR CR LF.
+
 ### A log that's cut short
 A logger that's killed as it writes 245 can leave `24`. So if the last column is `time`, `joint` or `count`, a last row with no line ending is refused. Delete that row, or end its line if you know that it's whole.
 
@@ -151,6 +156,7 @@ They're about numbers that have already been read, and end before those are writ
 - That the same robot is never shown far from a wide switch that it's pressing, over a run with no gaps, when its encoder dies or its belt skips.
 - That certain counts stay true while the same robot moves with its encoder unread, and that deleting the rows with no count from a million changes none of the other positions.
 - That every line of the log that isn't blank gets its own row, or is refused, whatever quotes its notes have.
+- That a log has the same samples in any of the spellings from common tools.
 - That a log which is cut at any byte gives no false row, if its last column is `time`, `joint` or `count`.
 - That the line given for a mistake is the right one. The example's files are damaged at every byte.
 - That a save is all or nothing, through kills, power cuts and a failing disk.

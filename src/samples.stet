@@ -31,6 +31,13 @@ fn read_nanoseconds(seconds: Str) -> Int? {
   Int.of(try nanoseconds.rounded())
 }
 
+// A tool that keeps whole numbers in floats writes 240 as 240.0.
+fn without_zero_fraction(cell: Str) -> Str {
+  (whole, some(fraction)) = cell.cut('.') else return cell
+  is_zero = not fraction.is_empty() and fraction.bytes.all(digit => digit == '0')
+  if is_zero and not whole.is_empty() { whole } else { cell }
+}
+
 fn LogReader.mistake(self, message: Str) -> Mistake { Mistake { line: @lines.line, message } }
 
 fn LogReader.find_column(self, name: Str) -> Size {
@@ -52,7 +59,8 @@ fn LogReader.read_header(self) -> Columns {
 
 fn LogReader.read_count(self, cell: Str) -> Int? {
   if cell.is_empty() { return none }
-  cell.to_int() else fail @mistake("the count `{cell}` isn't a signed 64-bit whole number")
+  without_zero_fraction(cell).to_int()
+    else fail @mistake("the count `{cell}` isn't a signed 64-bit whole number")
 }
 
 fn LogReader.read_row(self, columns: Columns) -> Row {
@@ -65,10 +73,11 @@ fn LogReader.read_row(self, columns: Columns) -> Row {
   nanoseconds = read_nanoseconds(time)
     else fail @mistake("the time `{time}` isn't a number of seconds within 292 years of 0")
   count = @read_count(cells[columns.count].trim())
-  is_home = match cells[columns.home].trim() {
+  home = cells[columns.home].trim()
+  is_home = match without_zero_fraction(home) {
     "1" => true
     "0" | "" => false
-    other => fail @mistake("home has to be 0, 1 or empty, and not `{other}`")
+    else => fail @mistake("home has to be 0, 1 or empty, and not `{home}`")
   }
 
   logged: Logged = match count {
@@ -82,13 +91,13 @@ fn LogReader.read_row(self, columns: Columns) -> Row {
 // Drops the line's ending, and a byte-order mark at the start of the log.
 fn content(line: [u8], is_first: Bool) -> [u8] {
   rest = if is_first { line.strip_prefix("\u{feff}") else line } else { line }
-  rest.strip_suffix("\r\n") else rest.strip_suffix("\n") else rest
+  rest.strip_suffix("\r\r\n") else rest.strip_suffix("\r\n") else rest.strip_suffix("\n") else rest
 }
 
 // Takes a line with its ending, which the last may lack. A blank line or the header gives none.
 pub fn LogReader.add_line(edit self, line: [u8]) -> Row? {
   fault: csv.ErrorKind? = match @lines.add_line(content(line, is_first: @lines.line == 0)) {
-    :row if @lines.row is [only] and only.is_blank() => return none
+    :row if @lines.row.all(cell => cell.is_blank()) => return none
     :row => none
     // CSV lets a quoted cell run on, but it would swallow the rows below.
     :need_input if @lines.is_mid_row() => :unclosed_quote
