@@ -160,4 +160,4 @@ They're about numbers that have already been read, and end before those are writ
 - That a log which is cut at any byte gives no false row, if its last column is `time`, `joint` or `count`.
 - That the line given for a mistake is the right one. The example's files are damaged at every byte.
 - That a save is all or nothing, through kills, power cuts and a failing disk.
-- That the built program stays exact over a million samples, blames no sound encoder for as many over a wide switch that bounces, and exits with 2 if its report can't be written.
+- That the built program stays exact over a million samples, blames no sound encoder for as many over a wide switch that bounces, finds a belt that skips through as many, and exits with 2 if its report can't be written.
