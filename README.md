@@ -51,7 +51,8 @@ Any other pressed sample is checked against the *whole window*, which is for any
 
 The setting has limits:
 - A certain position can be off by the size of the window and part of a tick, and a slip can hide within the two windows. Approach the switch slowly, or sample faster, to shrink them. If the log begins on the switch, or a gap ends there, the visit uses the whole window.
-- Real switches release late, so a press with no rise and fall before it isn't a visit while the smallest possible gain or loss is at most the whole window's size. A dead encoder or a skipping belt that's off by no more than that goes unreported, and the joint stays `certain`. A switch that releases later than that, or a stray press far from home, is taken for a slip.
+- Real switches release late, so a press with no rise and fall before it isn't a visit while the smallest possible gain or loss is at most the whole window's size. So a dead encoder or a skipping belt can hide a slip as large as the reference's window and twice the whole one, and the joint stays `certain`. A switch that releases later, or a stray press far from home, is taken for a slip.
+- A pause on the switch starts the comparison afresh, and the joint keeps its count. So small skips with pauses between them can add up, while the report says only that it can't tell.
 - A bounce that hides the first press makes the joint seem nearer the edge than it is. So can a logger that reads the switch well before the counter. Either can be reported as ticks gained or lost, and miscorrect the count.
 - A later bounce does no harm, unless the joint turns back during it or it meets a gap. If the switch was pressed before a gap and the counter reads the same after it, the joint may have stayed there. So its next visit uses the whole window, and it's uncertain until then. Where the counter changed, or the log begins on a bounce, nothing can tell a bounce from an arrival, and the joint may be placed at the switch's edge. The same goes for a bounce that began before the gap.
 - An edge that wanders, or a width that's wrong, looks like a slipping encoder too. Overstating the width is no safety margin, since it moves the far edge.
@@ -127,7 +128,7 @@ About a row with no count:
 With a `switch` line:
 - The rules in [NOTES.md](NOTES.md) are followed exactly: which samples are visits, their windows, counts and slack, the range of gains, and which visit is the reference.
 - After a clean arrival, the window holds the true count, and the visit never changes a true count. The motor may stop anywhere between two ticks.
-- A pressed sample whose smallest possible gain or loss is more than the whole window's size always finds ticks gained or lost, unless the step was doubtful. So does one whose real slip since a true reference is more than that reference's window and twice the whole one.
+- If a certain joint takes a trusted step to a pressed sample, and the smallest possible gain or loss is more than the whole window's size, ticks are found to be gained or lost. So they are if the joint is on its switch, the reference's window held the true count, and the real slip since then is more than that window and twice the whole one.
 - If the switch was pressed before a doubtful step and the counter reads the same after it, the next visit uses the whole window. So it keeps a true count, wherever on the switch the joint is.
 - If a visit and its reference were both clean arrivals, what was really gained or lost between them is within the range that's found. Putting that range into words, with the reference's time, is only tested.
 

@@ -1,4 +1,5 @@
 # Reviews
+Each review describes the program as it was then. Since fixed are the first review's bug and its gaps 1, 2 and 7, and the second's gaps 1 and 7. README.md gives the limits that remain.
 
 ## 2027-01-07, at 6dc89a0
 One small bug, where README.md promises more than the rules give. Nothing that I tried broke NOTES.md or the last two tickets.
