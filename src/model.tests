@@ -266,9 +266,10 @@ fn Model.report(self) -> Text {
   uncertain = @outcomes.count(outcome => outcome.status == "uncertain")
   unhomed = @outcomes.count(outcome => outcome.status == "unhomed")
   unread = @outcomes.count(outcome => not outcome.has_count)
-  ending = if unread == 0 { "" } else { ", {unread} with no count" }
+  ending = if unread == 0 { "" } else { ", {unread.with_commas()} with no count" }
   var report = "{@name} ({@build.fraction_text(@signed_tick())} {@build.unit()} a tick): "
-    + "{@outcomes.size.with_noun("sample")}, {uncertain} uncertain, {unhomed} unhomed{ending}\n"
+    + "{@outcomes.size.with_noun("sample")}, {uncertain.with_commas()} uncertain, "
+    + "{unhomed.with_commas()} unhomed{ending}\n"
   for index, outcome in @outcomes {
     start = "  {outcome.time} s (line {outcome.line})"
     if outcome.doubt is some(label) and @outcomes[index - 1].status != "uncertain" {
