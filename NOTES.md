@@ -1,25 +1,19 @@
 # Notes
 
-## Open questions
-- Should a parked joint keep a count that's outside the window? It does, and its visit becomes the reference. So a belt that skips on the switch a little at a time, with a pause after each skip, is never found to be far off. With `switch 2 deg` and 1 deg a tick, the rows (`time,count,home`) `0,100,1` `1,96,1` `100,96,1` `101,92,1` end at a `certain` -8 deg, and the report says only "can't tell" at 100 s.
-
 ## Rules that must always hold
 1. The same unwrapped count, with the slack taken up the same way, always gives me exactly the same position.
 2. A wrap is inferred only when the speed limit leaves one possibility.
-3. If my joint kept to its top speed, a count that's trusted is the true one. With a `switch` line, it starts from where a visit placed it, which is within that visit's window.
+3. If my joint kept to its top speed, a count that's trusted is the true one. With a `switch` line, it starts from where a visit placed it, which is within that visit's window. The exception is a parked joint, which keeps its count even outside the window, since the log can't tell a small skip from a switch that releases late.
 4. After an ambiguous gap, positions stay marked uncertain until the joint returns home.
 5. Slack only holds a joint back. It never moves it against the motor, or further than the motor went.
 6. Ticks are reported as gained or lost only when every step between the two visits home was trusted.
-7. A mistake in my files is refused with its line, and a failed run never spoils my files.
-8. With a `switch` line, what was really gained or lost lies within what the report says, so a sound encoder is never blamed. That's provided the switch is as I described, the joint kept to its top speed and arrived the way that its count last changed, the motor didn't reverse between two counts, and no tick was miscounted in a step of arrival.
-9. On the same terms, a visit never changes a true count.
-10. A joint with no `switch` line and no empty count gets exactly the answers that it got before there was such a setting, apart from rules 14 and 15 and the spellings from common tools that README.md lists.
-11. A row with no count never moves its joint, and is never shown as `certain`.
-12. A log with no empty count gets exactly the answers that it got before such rows were accepted, apart from rules 13 to 16 and those spellings.
-13. With a `switch` line, a joint never shows `certain` on a pressed switch, with nothing reported, when its count is *far off* (see below).
-14. If a run succeeds, every line after the header that isn't blank has its own row in the position log.
-15. A time, a joint's name or a count that may be cut short is never believed.
-16. With a `switch` line, if the switch was pressed before a doubtful step and the counter reads the same after it, the next visit uses the whole window, however many steps or gaps come first.
+7. A mistake in my files is refused with its line, and a failed run never spoils my files. It leaves its inputs as they were, and saves no position log.
+8. With a `switch` line, a visit never changes a true count, and what was really gained or lost lies within what the report says, so a sound encoder is never blamed. That's provided the switch is as I described, the joint kept to its top speed and arrived the way that its count last changed, the motor didn't reverse between two counts, and no tick was miscounted in a step of arrival.
+9. A row with no count never moves its joint, and is never shown as `certain`.
+10. With a `switch` line, a joint never shows `certain` on a pressed switch, with nothing reported, when its count is *far off* (see below).
+11. If a run succeeds, every line after the header that isn't blank has its own row in the position log.
+12. A time, a joint's name or a count that may be cut short is never believed.
+13. With a `switch` line, if the switch was pressed before a doubtful step and the counter reads the same after it, the next visit uses the whole window, however many steps or gaps come first.
 
 ## Other rules
 - A speed limit is rounded up to a whole tick, since a motor that's about to tick needs only part of one. A limit in deg/s or mm/s also lets the motor cross the slack at no cost in time. One in motor_rpm doesn't.
@@ -52,7 +46,7 @@
 - The switch is pressed from home to its width beyond home in the homing direction, both edges included. A width that isn't above 0, a wrong unit or a repeat is refused with its line.
 - A pressed sample is an *arrival* if the joint was unhomed or uncertain, the step was doubtful, or the position has both risen and fallen since the last pressed sample, counting this step before any correction. Every arrival is a visit. Leaving the switch measures nothing.
 - A joint that arrives came the way that its count last changed, and the visit takes the slack up that way. It's between the edge that it meets first that way and this step's ticks past that edge, but not beyond the other edge. The *window* is the counts that this allows, rounded outward to whole ticks, and its size is its highest count less its lowest.
-- The *whole window* is the one for anywhere on the switch with any slack, and a visit that uses it leaves the slack alone. An arrival uses it if no trusted step has changed the count since the start or the last doubtful step, or if rule 16 says so.
+- The *whole window* is the one for anywhere on the switch with any slack, and a visit that uses it leaves the slack alone. An arrival uses it if no trusted step has changed the count since the start or the last doubtful step, or if rule 13 says so.
 - Any other pressed sample is compared with the reference, using the whole window. The count is *far off* if the smallest possible gain or loss is more than that window's size. Then the sample is a visit with that window, and otherwise it's no visit.
 - A visit keeps a count that's in the window. Otherwise a trusted count moves to the window's nearer end, and any other becomes the window's count nearest 0. A parked joint keeps its count, even outside the window.
 - A first visit, or the first after a doubtful step, becomes the *reference*, and gives its window's size. "Can't tell" is since the last visit.
