@@ -58,6 +58,25 @@ fn with_files(robot_text: Str, log: Str, scene: fn()) {
 
 fn with_tool(scene: fn()) { with_files(description, counts, scene) }
 
+data Results { rows: Text = "", report: Text = "" }
+
+// Returns the position log and the report. The run has to succeed, and to give the same results
+// whether it prints the position log or saves it.
+fn results_of(robot_text: Str, log: Str, options: Str = "") -> Results {
+  var results = Results {}
+  with_files(robot_text, log, () => {
+    printed = run_command("robot log {options}")
+    expect printed.exit_code == 0
+    expect run_command("robot log --out out {options}") == CommandResult { stdout: printed.stderr }
+    expect read_file("out") == printed.stdout
+    results = Results { rows: printed.stdout, report: printed.stderr }
+  })
+
+  results
+}
+
+fn Results.has_entry(self, entry: Str) -> Bool { @report.contains("\n  {entry}\n") }
+
 fn refusal(exit_code: Int, message: Str) -> CommandResult {
   CommandResult { exit_code, stderr: "unwind: {message}\n" }
 }
@@ -161,13 +180,6 @@ const wide_arm = """
     switch 10 deg
   """
 
-fn check_wide_arm(log: Str, stdout: Str, stderr: Str) {
-  with_files(wide_arm, log, () => {
-    expect run_command("robot log") == CommandResult { stdout, stderr }
-    expect run_command("robot log --out out") == CommandResult { stdout: stderr }
-  })
-}
-
 test "a wide switch that bounces or is sampled late blames nothing on the encoder" with scenarios {
   log = """
     time,joint,count,home
@@ -202,7 +214,7 @@ test "a wide switch that bounces or is sampled late blames nothing on the encode
     12,arm,-8,backward,-8.000000,deg,certain,home
 
     """
-  entries = """
+  report = """
     arm (1 deg a tick): 13 samples, 0 uncertain, 2 unhomed
       2 s (line 4): home, first visit, placed to within 4 ticks
       7 s (line 9): home, no ticks gained or lost since 2 s, to within 7 ticks
@@ -210,7 +222,7 @@ test "a wide switch that bounces or is sampled late blames nothing on the encode
       12 s (line 14): home, no ticks gained or lost since 10 s, to within 9 ticks
 
     """
-  check_wide_arm(log, rows, entries)
+  expect results_of(wide_arm, log) == Results { rows, report }
 }
 
 test "a wide switch shows a creep once it adds up, and moves the count into its window"
@@ -252,7 +264,7 @@ test "a wide switch shows a creep once it adds up, and moves the count into its 
     14,arm,0,backward,0.000000,deg,certain,home
 
     """
-  entries = """
+  report = """
     arm (1 deg a tick): 15 samples, 0 uncertain, 2 unhomed
       2 s (line 4): home, first visit, placed to within 3 ticks
       5 s (line 7): home, no ticks gained or lost since 2 s, to within 5 ticks
@@ -261,7 +273,7 @@ test "a wide switch shows a creep once it adds up, and moves the count into its 
       14 s (line 16): home, lost 1 tick (1.000000 deg) since 11 s
 
     """
-  check_wide_arm(log, rows, entries)
+  expect results_of(wide_arm, log) == Results { rows, report }
 }
 
 test "a wide switch places a joint afresh after each gap" with scenarios {
@@ -290,7 +302,7 @@ test "a wide switch places a joint afresh after each gap" with scenarios {
     30,arm,0,backward,0.000000,deg,certain,ambiguous gap then home
 
     """
-  entries = """
+  report = """
     arm (1 deg a tick): 9 samples, 1 uncertain, 0 unhomed
       0 s (line 2): home, first visit, placed to within 12 ticks
       9 s (line 4): ambiguous gap
@@ -302,7 +314,7 @@ test "a wide switch places a joint afresh after each gap" with scenarios {
       30 s (line 10): home, can't tell what was gained or lost since 21 s, placed to within 12 ticks
 
     """
-  check_wide_arm(log, rows, entries)
+  expect results_of(wide_arm, log) == Results { rows, report }
 }
 
 test "only the joint with a `switch` line gets ranges" with scenarios {
@@ -333,7 +345,7 @@ test "only the joint with a `switch` line gets ranges" with scenarios {
     0.5,wrist,8,0
     1,wrist,6,1
     """
-  entries = """
+  report = """
     lift (-1/24 mm a tick): 6 samples, 0 uncertain, 2 unhomed
       0.2 s (line 5): home, first visit, placed to within 3 ticks
       0.5 s (line 8): home, gained 4 to 8 ticks (1/6 to 1/3 mm) since 0.2 s
@@ -342,9 +354,7 @@ test "only the joint with a `switch` line gets ranges" with scenarios {
       1 s (line 10): home, lost 4 ticks (4 deg) since 0 s
 
     """
-  with_files(joints, log, () => {
-    expect run_command("robot log --out out --exact") == CommandResult { stdout: entries }
-  })
+  expect results_of(joints, log, "--exact").report == report
 }
 
 test "a switch with no width is refused with its line" with scenarios {
@@ -372,14 +382,6 @@ const point_lift = """
     home 5 mm moving forward
   """
 
-fn check_output(robot_text: Str, log: Str, command: Str, stdout: Str) {
-  with_files(robot_text, log, () => {
-    outcome = run_command(command)
-    expect outcome.exit_code == 0
-    expect outcome.stdout == stdout
-  })
-}
-
 test "a row with no count is held, and the next count goes on from the last" with scenarios {
   log = """
     time,joint,count,home
@@ -404,7 +406,7 @@ test "a row with no count is held, and the next count goes on from the last" wit
     4.0,arm,30,backward,30.000000,deg,certain,
 
     """
-  check_output(point_arm, log, "robot log", rows)
+  expect results_of(point_arm, log).rows == rows
 }
 
 test "a row with no count repeats its own joint, or shows it as a log begins" with scenarios {
@@ -433,7 +435,7 @@ test "a row with no count repeats its own joint, or shows it as a log begins" wi
     2,lift,0,forward,5,mm,certain,home
 
     """
-  check_output("{point_arm}\n{point_lift}", log, "robot log --exact", rows)
+  expect results_of("{point_arm}\n{point_lift}", log, "--exact").rows == rows
 }
 
 test "a row with no count neither begins nor ends a press" with scenarios {
@@ -456,7 +458,7 @@ test "a row with no count neither begins nor ends a press" with scenarios {
     2.5,arm,0,backward,0.000000,deg,certain,home
 
     """
-  check_output(point_arm, log, "robot log", rows)
+  expect results_of(point_arm, log).rows == rows
 }
 
 test "a row with no count leaves a joint unhomed or uncertain" with scenarios {
@@ -485,7 +487,7 @@ test "a row with no count leaves a joint unhomed or uncertain" with scenarios {
     10.5,arm,0,backward,0.000000,deg,certain,home
 
     """
-  check_output(point_arm, log, "robot log", rows)
+  expect results_of(point_arm, log).rows == rows
 }
 
 test "the report counts the rows with no count, for a joint that has any" with scenarios {
@@ -502,7 +504,7 @@ test "the report counts the rows with no count, for a joint that has any" with s
     10.5,arm,100,1
     10.5,lift,7,1
     """
-  entries = """
+  report = """
     arm (1 deg a tick): 9 samples, 3 uncertain, 2 unhomed, 3 with no count
       1 s (line 4): home, first visit
       9 s (line 7): ambiguous gap
@@ -511,7 +513,7 @@ test "the report counts the rows with no count, for a joint that has any" with s
       10.5 s (line 11): home, first visit
 
     """
-  check_output("{point_arm}\n{point_lift}", log, "robot log --out out", entries)
+  expect results_of("{point_arm}\n{point_lift}", log).report == report
 }
 
 test "a wide switch's window covers the whole step since the last count" with scenarios {
@@ -524,13 +526,13 @@ test "a wide switch's window covers the whole step since the last count" with sc
     2,arm,,1
     2.5,arm,96,1
     """
-  entries = """
+  report = """
     arm (1 deg a tick): 6 samples, 0 uncertain, 1 unhomed, 1 with no count
       0.5 s (line 3): home, first visit, placed to within 4 ticks
       2.5 s (line 7): home, no ticks gained or lost since 0.5 s, to within 7 ticks
 
     """
-  check_output(wide_arm, log, "robot log --out out", entries)
+  expect results_of(wide_arm, log).report == report
 }
 
 test "a mistake after a row with no count names its line" with scenarios {
@@ -551,16 +553,6 @@ const plain_arm = """
     top_speed 60 deg/s
   """
 
-// Expects the run to succeed with these rows, and with this entry in its report.
-fn check_rows(robot_text: Str, log: Str, rows: Str, entry: Str) {
-  with_files(robot_text, log, () => {
-    outcome = run_command("robot log")
-    expect outcome.exit_code == 0
-    expect outcome.stdout == rows
-    expect outcome.stderr.contains("\n  {entry}\n")
-  })
-}
-
 test "an encoder that counts nothing on the way home is reported" with scenarios {
   log = """
     time,joint,count,home
@@ -579,8 +571,11 @@ test "an encoder that counts nothing on the way home is reported" with scenarios
     4,arm,10,,10.000000,deg,certain,
 
     """
-  entry = "3 s (line 5): home, gained 48 to 52 ticks (48.000000 to 52.000000 deg) since 0 s"
-  check_rows("{plain_arm}\nswitch 2 deg", log, rows, entry)
+  results = results_of("{plain_arm}\nswitch 2 deg", log)
+  expect results.rows == rows
+  expect results.has_entry(
+    "3 s (line 5): home, gained 48 to 52 ticks (48.000000 to 52.000000 deg) since 0 s"
+  )
 }
 
 test "so is a belt that skips on the switch" with scenarios {
@@ -593,7 +588,7 @@ test "so is a belt that skips on the switch" with scenarios {
     102,arm,51,0
     103,arm,50,1
     """
-  entries = """
+  report = """
     arm (1 deg a tick): 6 samples, 0 uncertain, 0 unhomed
       0 s (line 2): home, first visit, placed to within 2 ticks
       1 s (line 3): home, lost 48 to 52 ticks (48.000000 to 52.000000 deg) since 0 s
@@ -602,7 +597,7 @@ test "so is a belt that skips on the switch" with scenarios {
       103 s (line 7): home, no ticks gained or lost since 100 s, to within 2 ticks
 
     """
-  check_output("{plain_arm}\nswitch 2 deg", log, "robot log --out out", entries)
+  expect results_of("{plain_arm}\nswitch 2 deg", log).report == report
 }
 
 test "a switch may release late by as much as the whole window, and no more" with scenarios {
@@ -623,8 +618,11 @@ test "a switch may release late by as much as the whole window, and no more" wit
     4,arm,13,forward,10.000000,deg,certain,
 
     """
-  entry = "3 s (line 5): home, gained 6 to 12 ticks (6.000000 to 12.000000 deg) since 1 s"
-  check_rows("{plain_arm}\nslack 3 deg\nswitch 2 deg", log, rows, entry)
+  results = results_of("{plain_arm}\nslack 3 deg\nswitch 2 deg", log)
+  expect results.rows == rows
+  expect results.has_entry(
+    "3 s (line 5): home, gained 6 to 12 ticks (6.000000 to 12.000000 deg) since 1 s"
+  )
 }
 
 test "a visit with the whole window leaves the slack loose" with scenarios {
@@ -641,8 +639,11 @@ test "a visit with the whole window leaves the slack loose" with scenarios {
     2,arm,3,loose,1.000000,deg,certain,home
 
     """
-  entry = "2 s (line 4): home, gained 34 to 44 ticks (34.000000 to 44.000000 deg) since 0 s"
-  check_rows("{plain_arm}\nslack 3 deg\nswitch 2 deg", log, rows, entry)
+  results = results_of("{plain_arm}\nslack 3 deg\nswitch 2 deg", log)
+  expect results.rows == rows
+  expect results.has_entry(
+    "2 s (line 4): home, gained 34 to 44 ticks (34.000000 to 44.000000 deg) since 0 s"
+  )
 }
 
 test "ditto marks are refused, and take no row with them" with scenarios {
@@ -736,8 +737,11 @@ test "a pause that ends on a bounce leaves the joint where it was" with scenario
     104,arm,-1,,-1.000000,deg,certain,home
 
     """
-  entry = "104 s (line 9): home, no ticks gained or lost since 101 s, to within 9 ticks"
-  check_rows("{plain_arm}\nswitch 10 deg", log, rows, entry)
+  results = results_of("{plain_arm}\nswitch 10 deg", log)
+  expect results.rows == rows
+  expect results.has_entry(
+    "104 s (line 9): home, no ticks gained or lost since 101 s, to within 9 ticks"
+  )
 }
 
 test "the visit after such a pause uses the whole window, however late it comes" with scenarios {
@@ -752,7 +756,7 @@ test "the visit after such a pause uses the whole window, however late it comes"
     300,arm,97,0
     301,arm,96,1
     """
-  entries = """
+  report = """
     arm (1 deg a tick): 8 samples, 5 uncertain, 0 unhomed
       0 s (line 2): home, first visit, placed to within 10 ticks
       100 s (line 3): ambiguous gap
@@ -761,7 +765,7 @@ test "the visit after such a pause uses the whole window, however late it comes"
       301 s (line 9): home, can't tell what was gained or lost since 202 s, placed to within 1 tick
 
     """
-  check_output("{plain_arm}\nswitch 10 deg", log, "robot log --out out", entries)
+  expect results_of("{plain_arm}\nswitch 10 deg", log).report == report
 }
 
 test "a log that has been through pandas, a spreadsheet and Windows is read" with scenarios {
@@ -775,7 +779,9 @@ test "a log that has been through pandas, a spreadsheet and Windows is read" wit
     2,arm,0,,0.000000,deg,certain,home
 
     """
-  check_rows(plain_arm, log, rows, "2 s (line 6): home, gained 3 ticks (3.000000 deg) since 0 s")
+  results = results_of(plain_arm, log)
+  expect results.rows == rows
+  expect results.has_entry("2 s (line 6): home, gained 3 ticks (3.000000 deg) since 0 s")
 }
 
 test "but a count with a fraction is still refused" with scenarios {
