@@ -28,7 +28,7 @@ test "a thousand ticks are written without a comma" {
   expect convert([description], lines).1.contains("home, lost 1002 ticks (360720 deg)")
 }
 
-test "a thousand samples are written with one" {
+test "a thousand samples are written with a comma" {
   description = "joint j\nencoder 1 ticks/turn\ncounter 0..39\ntop_speed 720 motor_rpm"
   lines = List.filled_by(2000, at => "{100 * at},j,{if at < 1000 { "" } else { "0" }},0")
   expect convert([description], lines + ["1e6,j,0,0"]).1

@@ -25,7 +25,7 @@ test "a 64-bit counter wraps" {
   expect counter.step(counter.high, counter.low, 5) == Step { move: 1, doubt: none }
 }
 
-test "part of a tick counts as a whole one" {
+test "part of a tick counts as a whole one in a speed limit" {
   limit = SpeedLimit { rate: 1, extra: 0, divisor: 1000 }
   expect limit.reach(0) == 0
   expect limit.reach(1) == 1

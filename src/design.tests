@@ -23,7 +23,7 @@ test "the tick, the slack and home are whole numbers of parts" {
     == Drive { parts_per_unit: 125, tick: -9, slack: 27, home: -1250, homing: :backward }
 }
 
-test "so is the switch's width" {
+test "the switch's width is a whole number of parts" {
   drive = Design { ..elbow(), switch_width: Fraction(2, 3) }.drive()
   expect (drive?.parts_per_unit, drive?.tick, drive?.switch_width) == (1500, 108, 1000)
 }

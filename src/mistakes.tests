@@ -77,7 +77,7 @@ test "a damaged file is converted, or refused with the right line" (position: u1
   check_log(example_robot, damaged(example_log, Int(position) % example_log.size, new_byte))
 }
 
-test "so is one that's cut off, or has punctuation, at any place" {
+test "a file that's cut off or gets punctuation anywhere is converted, or blames the right line" {
   set_time_limit(120s)
   new_byte: u8? = each(none, '\n', '\r', ' ', '#', ',', '"', '-', '.', '0', '9')
   for index in 0..example_robot.size { check_damaged_description(index, new_byte) }

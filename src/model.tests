@@ -321,7 +321,7 @@ test "any log gives the rows and the report that a plain model does" (
   check_log(Model(:arm, arm, none, notation), Model(:lift, lift, none, notation), entries)
 }
 
-test "so does one for a robot with wide switches" (
+test "a log for a robot with wide switches gives what the plain model does" (
   arm: Build,
   lift: Build,
   widths: (Width, Width?),
@@ -331,7 +331,7 @@ test "so does one for a robot with wide switches" (
   check_log(Model(:arm, arm, widths.0, notation), Model(:lift, lift, widths.1, notation), entries)
 }
 
-test "and a log that has rows with no count" (
+test "a log that has rows with no count gives what the plain model does" (
   arm: Build,
   lift: Build,
   width: Width,
@@ -343,7 +343,7 @@ test "and a log that has rows with no count" (
 }
 
 // Few of the steps above are trusted for long enough to compare several visits with one reference.
-test "and one where every step is trusted" (
+test "a log where every step is trusted gives what the plain model does" (
   drawn: Build,
   width: Width,
   trips: List<List<(Small, Bool, Bool)>>,

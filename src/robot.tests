@@ -13,7 +13,7 @@ fn mistake_in(text: Str) -> Text {
   "none"
 }
 
-test "stages multiply" {
+test "a drive's stages multiply" {
   expect travel_of("") == "360 deg"
   expect travel_of("gear 12:60\ngear 11:13\nbelt 12.5:25") == "396/13 deg"
   expect travel_of("belt 20:30\nscrew 2 mm") == "4/3 mm"
@@ -72,7 +72,7 @@ test "a mistake in a setting names its line" {
   }
 }
 
-test "so does a mistake in the file's outline" {
+test "a mistake in the description's outline names its line" {
   expect mistake_in("") == "1: expected `joint NAME`"
   expect mistake_in("\ngear 1:2") == "2: expected `joint NAME` first"
   expect mistake_in(start) == "1: this joint needs a line `top_speed N deg/s|mm/s|motor_rpm`"

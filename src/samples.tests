@@ -42,7 +42,7 @@ test "a last row needs no line ending if its last column is `home`, or isn't rea
   expect rows_of(log).size == 1 and rows_of(log) == rows_of("{log}\n")
 }
 
-test "nor does a blank line, or a header with no rows" {
+test "a blank last line, or a header with no rows, needs no line ending" {
   expect rows_of("time,joint,home,count\n0,a,1,1\n ").size == 1
   expect rows_of("time,joint,home,count").is_empty()
 }
@@ -61,7 +61,7 @@ test "times are read to the nearest nanosecond" {
   expect read_nanoseconds("1e10") is none
 }
 
-test "a mistake names its line" {
+test "a mistake in the log names its line" {
   for (row, expected) in [
     ("0,a,1", "2: expected 4 cells, as in the header, but found 3"),
     ("nan,a,1,0", "2: the time `nan` isn't a number of seconds within 292 years of 0"),
@@ -159,7 +159,7 @@ test "a log has the same samples, however a tool spells it" (
   expect rows_of(log) == expected
 }
 
-test "no other spelling is taken for a whole number, or for an empty cell" {
+test "near misses such as 1.5 and .0 aren't taken for a whole number, or for an empty cell" {
   cell =
     each("1.5", "1.", "1e0", "1e0.0", "1.0e0", "1.01", "1.10", "1.0.0", "1 .0", ".0", "-.0", ".")
   expect mistake_in("time,joint,count,home\n0,a,{cell},0\n")

@@ -12,12 +12,12 @@ test "a joint is up to a step past the edge that it meets first" {
   expect ends(Drive { ..arm, homing: :forward }, :forward, 4) == (0, 4)
 }
 
-test "from the far side, the motor is across the slack too" {
+test "a window from the far side has the motor across the slack" {
   expect ends(arm, :forward, 3) == (-8, -5)
   expect ends(Drive { ..arm, homing: :forward }, :backward, -3) == (5, 8)
 }
 
-test "a long step ends at the other edge" {
+test "the window of a long step ends at the switch's other edge" {
   expect ends(arm, :backward, -38) == (-10, 0)
   expect ends(arm, :forward, 1 << 64) == (-8, 2)
 }
@@ -27,7 +27,7 @@ test "a joint that wasn't seen to arrive is anywhere on the switch, with any sla
   expect ends(Drive { ..arm, homing: :forward }, none, 3) == (-2, 10)
 }
 
-test "parts of a tick are rounded outward" {
+test "a window's parts of a tick are rounded outward" {
   expect ends(arm, :forward, 0, width: 95) == (-8, -7)
   expect ends(arm, :backward, -4, width: 1) == (-1, 0)
   expect ends(Drive { ..arm, slack: 25 }, none, 0, width: 95) == (-10, 3)

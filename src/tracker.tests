@@ -35,7 +35,7 @@ test "a gap leaves the joint uncertain until it's home" {
   expect visits(samples) == [:unmeasured, :unmeasured]
 }
 
-test "a step that's too fast does too" {
+test "a step that's too fast leaves the joint uncertain" {
   expect counts([home(0, 0), away(1, 128), away(2, 128)])
     == [(0, :certain), (128, :uncertain), (128, :uncertain)]
 }
@@ -50,7 +50,7 @@ test "slack isn't mistaken for drift when home is reached from the other side" {
   expect visits([home(0, 50), away(1, 20), home(2, 54)]) == [:unmeasured, :measured(0)]
 }
 
-test "nor is part of a tick, if the slack isn't a whole number of ticks" {
+test "part of a tick isn't mistaken for drift, if the slack isn't a whole number of ticks" {
   // The slack is two and a half ticks, which a sound encoder counts as two or as three.
   drive = Drive { ..joint.drive, tick: 2, slack: 5 }
   for (count, drift, ticks) in [(51, -2, 3), (52, 0, 2), (53, 0, 3), (54, 1, 3)] {
@@ -60,7 +60,7 @@ test "nor is part of a tick, if the slack isn't a whole number of ticks" {
   }
 }
 
-test "a first visit from the far side has to guess that part, and the next one mends it" {
+test "a first visit from the far side has to guess part of a tick, and the next one mends it" {
   var tracker = Tracker(Joint { ..joint, drive: Drive { ..joint.drive, tick: 2, slack: 5 } })
   samples = [away(0, 20), home(1, 52), away(2, 90), home(3, 50)]
   expect samples.filter_map(sample => tracker.add(sample).visit) == [:unmeasured, :measured(1)]
@@ -109,7 +109,7 @@ test "a row with no count repeats the pose, and is never certain" {
   }
 }
 
-test "the next step is timed from the last count" {
+test "the step after a row with no count is timed from the last count" {
   // With only the last nanosecond to go by, this would be a certain wrap to -56.
   var tracker = Tracker(joint)
   _ = tracker.add(home(0, 0))
