@@ -29,6 +29,18 @@ pub fn results_of(robot_text: Str, log: Str, options: Str = "") -> Results {
   results
 }
 
+// Returns how a run ends that has to leave its inputs as they were, and save nothing.
+pub fn refusal_of(robot_text: Str, log: Str, options: Str = "--out out") -> CommandResult {
+  var outcome = CommandResult {}
+  with_files(robot_text, log, () => {
+    outcome = run_command("robot log {options}")
+    expect read_file("robot") == robot_text and read_file("log") == log
+    expect read_file("out") is none
+  })
+
+  outcome
+}
+
 // The arm's tick is 1/3 of a degree, and it can move by 90 ticks a second and 3 of slack.
 const description = """
   joint arm
@@ -98,6 +110,47 @@ test "--exact writes fractions" with scenarios {
   })
 }
 
+test "--exact carries counts through a linear belt and a screw with several starts" with scenarios {
+  joints = """
+    joint x
+      encoder 400 ticks/turn
+      counter -128..127 reversed
+      gear 10:30
+      linear_belt 20 teeth 2 mm
+      top_speed 10 mm/s
+
+    joint z  # the lift
+      encoder 48 ticks/turn
+      counter 0..255
+      screw 2 mm 4 starts
+      top_speed 150 motor_rpm
+      slack 2 ticks
+      home 5 mm moving forward
+    """
+  log = """
+    time,joint,count,home
+    0,x,120,1
+    0,z,10,1
+    0.25,x,-116,0
+    0.5,x,100,0
+    0.25,z,250,0
+    0.5,z,251,0
+    """
+  rows = """
+    time,joint,ticks,slack,position,unit,status,event
+    0,x,0,,0,mm,certain,home
+    0,z,0,forward,5,mm,certain,home
+    0.25,x,20,,-2/3,mm,certain,
+    0.5,x,-20,,2/3,mm,certain,
+    0.25,z,-16,backward,8/3,mm,certain,
+    0.5,z,-15,loose,8/3,mm,certain,
+
+    """
+  results = results_of(joints, log, "--exact")
+  expect results.rows == rows
+  expect results.report.starts_with("x (-1/30 mm a tick): 3 samples")
+}
+
 test "the report has every visit, and the first doubt of each stretch" with scenarios {
   with_tool(() => {
     rows = ["0,0,1", "1,5,0", "2,0,1", "3,5,0", "4,1,1", "4,9,0", "9,9,0", "10,1,1", "20,1,1"]
@@ -162,6 +215,29 @@ test "files that can't be used are refused" with scenarios {
     expect run_command("robot log -o ./log") == refusal(2, "--out would replace an input")
     expect run_command("robot log -o robot") == refusal(2, "--out would replace an input")
   })
+}
+
+test "an --out that names the log leaves it as it was" with scenarios {
+  expect refusal_of(description, counts, "--out ./log")
+    == refusal(2, "--out would replace an input")
+}
+
+test "a count outside its counter is refused, and the rows above it aren't saved" with scenarios {
+  expect refusal_of(description, "time,joint,count,home\n0,arm,250,1\n1,arm,256,0\n")
+    == refusal(1, "log:3: arm: the count 256 is outside its counter, 0..255")
+}
+
+test "a stage after a screw is refused, and nothing is saved" with scenarios {
+  joints = """
+    joint lift
+      encoder 48 ticks/turn
+      counter 0..255
+      screw 2 mm
+      gear 1:2
+      top_speed 2 mm/s
+    """
+  expect refusal_of(joints, "time,joint,count,home\n0,lift,0,1\n")
+    == refusal(1, "robot:5: no stage can follow a screw or a linear belt")
 }
 
 test "whatever fails, the saved log is the old one or the new one" with scenarios {

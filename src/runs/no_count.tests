@@ -1,6 +1,6 @@
 // Runs of the command on logs that have rows with no count.
-import server/scenarios { run_command }
-import ../main { refusal, results_of, with_files }
+import server/scenarios
+import ../main { refusal, refusal_of, results_of }
 import ./arms { point_arm, wide_arm }
 
 const point_lift = """
@@ -171,7 +171,6 @@ test "a mistake after a row with no count names its line" with scenarios {
     ("1,arm,,0\n0.5,arm,110,0", "arm: the time 0.5 is before its last sample's"),
     ("0.5,arm,,0\n1,arm,NaN,0", "the count `NaN` isn't a signed 64-bit whole number"),
   )
-  with_files(point_arm, "time,joint,count,home\n0,arm,100,1\n{rows}\n", () => {
-    expect run_command("robot log --out out") == refusal(1, "log:4: {message}")
-  })
+  expect refusal_of(point_arm, "time,joint,count,home\n0,arm,100,1\n{rows}\n")
+    == refusal(1, "log:4: {message}")
 }

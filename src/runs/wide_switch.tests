@@ -1,6 +1,6 @@
 // Runs of the command for joints that have a `switch` line.
-import server/scenarios { run_command }
-import ../main { Results, refusal, results_of, with_files }
+import server/scenarios
+import ../main { Results, refusal, refusal_of, results_of }
 import ./arms { plain_arm, wide_arm }
 
 test "a wide switch that bounces or is sampled late blames nothing on the encoder" with scenarios {
@@ -140,9 +140,11 @@ test "only the joint with a `switch` line gets ranges" with scenarios {
 }
 
 test "a switch with no width is refused with its line" with scenarios {
-  with_files(wide_arm.replace("switch 10", "switch 0"), "time,joint,count,home\n", () => {
-    expect run_command("robot log") == refusal(1, "robot:7: `0` has to be more than 0")
-  })
+  expect refusal_of(
+    wide_arm.replace("switch 10", "switch 0"),
+    "time,joint,count,home\n",
+    options: "",
+  ) == refusal(1, "robot:7: `0` has to be more than 0")
 }
 
 test "an encoder that counts nothing on the way home is reported" with scenarios {
@@ -277,6 +279,29 @@ test "a wide switch places a joint afresh after each gap" with scenarios {
 
     """
   expect results_of(wide_arm, log) == Results { rows, report }
+}
+
+test "a parked joint keeps its count, even outside the window" with scenarios {
+  log = """
+    time,joint,count,home
+    0,arm,100,1
+    1,arm,96,1
+    100,arm,96,1
+    101,arm,92,1
+    """
+  rows = """
+    time,joint,ticks,slack,position,unit,status,event
+    0,arm,0,,0.000000,deg,certain,home
+    1,arm,-4,,-4.000000,deg,certain,
+    100,arm,-4,,-4.000000,deg,certain,ambiguous gap then home
+    101,arm,-8,,-8.000000,deg,certain,
+
+    """
+  results = results_of("{plain_arm}\nswitch 2 deg", log)
+  expect results.rows == rows
+  expect results.has_entry(
+    "100 s (line 4): home, can't tell what was gained or lost since 0 s, placed to within 2 ticks"
+  )
 }
 
 test "a pause that ends on a bounce leaves the joint where it was" with scenarios {
