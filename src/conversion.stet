@@ -1,10 +1,11 @@
 // Turns the lines of a log of counts into the rows of a position log, and a report.
 import ./drive { CountOverflow }
+import ./joint { Joint }
+import ./mistake { Mistake }
 import ./positions { Notation }
 import ./report { JointReport }
-import ./robot { Mistake }
 import ./samples { LogReader, Row }
-import ./tracker { BadSample, Joint, Reading, Tracker }
+import ./tracker { BadSample, Reading, Tracker }
 
 type JointState { tracker: Tracker, report: JointReport = JointReport() }
 

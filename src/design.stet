@@ -2,8 +2,8 @@
 import ./counter { Counter, Motion, Nanoseconds, Rate, SpeedLimit, Term }
 import ./drive { Direction, Drive, HomeParts, PartsPerUnit, SlackParts, TickParts, WidthParts }
 import ./fraction { Fraction, over_common_denominator }
+import ./joint { Joint, Unit }
 import ./ratio { Ratio, ratio }
-import ./tracker { Joint, Unit }
 
 part proofs/top_speed
 

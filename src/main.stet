@@ -4,8 +4,9 @@ import io
 import streams
 import system
 import ./conversion { Conversion }
+import ./mistake { Mistake }
 import ./positions
-import ./robot { Mistake }
+import ./robot
 
 // Turns wrapping encoder counts into exact joint positions.
 data Options {

@@ -1,7 +1,8 @@
 // A mistake in a file is refused with its own line, and no other.
 import ./builds { Build }
 import ./conversion { Conversion }
-import ./robot { Mistake }
+import ./mistake { Mistake }
+import ./robot
 
 const example_robot: [u8] = embed "../example/robot.txt"
 const example_log: [u8] = embed "../example/counts.csv"

@@ -2,7 +2,8 @@
 import csv
 import ./drive { PartsPerUnit }
 import ./fraction { Fraction }
-import ./tracker { Joint, Reading }
+import ./joint { Joint }
+import ./tracker { Reading }
 
 pub const header = "time,joint,ticks,slack,position,unit,status,event\n"
 

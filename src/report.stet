@@ -1,8 +1,9 @@
 // Reports each joint's visits home, and where its positions became uncertain.
+import ./joint { Joint }
 import ./positions { Notation }
 import ./samples { Row }
 import ./switch { Span }
-import ./tracker { Joint, Reading, Visit }
+import ./tracker { Reading, Visit }
 
 pub type JointReport {
   samples: Int = 0,

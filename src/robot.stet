@@ -3,9 +3,8 @@ import ./counter { Counter }
 import ./design { Design, Output, Pair, SlackSize, TopSpeed }
 import ./drive { Direction }
 import ./fraction { Fraction }
-import ./tracker { Joint, Unit }
-
-pub data Mistake { line: Int, message: Text }
+import ./joint { Joint, Unit }
+import ./mistake { Mistake }
 
 // The stages of a drive may repeat, and the other settings may not.
 table Keyword | is_stage: Bool | form: Str {

@@ -2,7 +2,7 @@
 import csv
 import decimal
 import ./fraction { Fraction }
-import ./robot { Mistake }
+import ./mistake { Mistake }
 import ./tracker { Sample }
 
 // A row with no count gives only its time. What it says of the switch is ignored.

@@ -1,11 +1,8 @@
 // Follows one joint from sample to sample, and keeps track of what can be trusted.
-import ./counter { Counter, Doubt, Move, SpeedLimit, Step }
-import ./drive { Direction, Drive, PlayRange, Pose, WidthParts }
+import ./counter { Doubt, Move, Step }
+import ./drive { Direction, PlayRange, Pose, WidthParts }
+import ./joint { Joint }
 import ./switch { Arrival, Finding, Watch }
-
-pub type Unit = deg | mm
-
-pub data Joint { name: Text, unit: Unit, counter: Counter, limit: SpeedLimit, drive: Drive }
 
 pub data Sample { nanoseconds: Int, count: Int, is_home: Bool }
 
@@ -73,10 +70,11 @@ pub fn Tracker.new(joint: Joint) -> Tracker {
 }
 
 // What the counter and the speed limit make of two samples in a row.
-spec fn Joint.step(self, from: Sample, to: Sample) -> Step {
-  require @counter.has(from.count), @counter.has(to.count), from.nanoseconds <= to.nanoseconds
+spec fn step_between(joint: Joint, from: Sample, to: Sample) -> Step {
+  require joint.counter.has(from.count), joint.counter.has(to.count)
+  require from.nanoseconds <= to.nanoseconds
 
-  @counter.step(from.count, to.count, @limit.reach(to.nanoseconds - from.nanoseconds))
+  joint.counter.step(from.count, to.count, joint.limit.reach(to.nanoseconds - from.nanoseconds))
 }
 
 // The ticks that are counted from the last sample to this one.
@@ -84,7 +82,7 @@ spec fn Tracker.move_to(self, sample: Sample) -> Move {
   require @joint.counter.has(sample.count)
   require if @last is some(last) { last.nanoseconds <= sample.nanoseconds }
 
-  if @last is some(last) { @joint.step(last, sample).move } else { 0 }
+  if @last is some(last) { step_between(@joint, last, sample).move } else { 0 }
 }
 
 // How far that moves the joint. A sample that overflows the count is refused, and moves nothing.
@@ -203,7 +201,9 @@ pub fn Tracker.add(edit self, sample: Sample) -> Reading {
     == (@joint.counter.has(sample.count)
       and (old self).is_in_order(sample.nanoseconds)
       and if old @last is some(last) {
-        Int.min_value() <= (old @pose).ticks + @joint.step(last, sample).move <= Int.max_value()
+        Int.min_value()
+          <= (old @pose).ticks + step_between(@joint, last, sample).move
+          <= Int.max_value()
       } else {
         true
       })
@@ -235,7 +235,7 @@ pub fn Tracker.add(edit self, sample: Sample) -> Reading {
 
   // The count changes by the counter's step, apart from the drift that a visit home reports.
   claim if succeeds and old @last is some(last) {
-    step = @joint.step(last, sample)
+    step = step_between(@joint, last, sample)
     result.doubt == step.doubt and match result.visit {
       none => result.pose.ticks == (old @pose).ticks + step.move
       some(:measured(drift)) => result.pose.ticks + drift == (old @pose).ticks + step.move
@@ -255,7 +255,7 @@ pub fn Tracker.add(edit self, sample: Sample) -> Reading {
       and old @last is some(last)
       and not reads_as_parked
       and (is_point or result.visit is none or result.doubt is not none) {
-    move = @joint.step(last, sample).move
+    move = step_between(@joint, last, sample).move
     followed = @joint.drive.moved(old @pose, move).play
     result.pose.play
       == if result.doubt is not none {
@@ -271,7 +271,7 @@ pub fn Tracker.add(edit self, sample: Sample) -> Reading {
   claim if succeeds and result.status != :certain {
     @plays
       == if old @last is some(last) and result.doubt is none {
-        @joint.drive.plays_after(old @plays, @joint.step(last, sample).move)
+        @joint.drive.plays_after(old @plays, step_between(@joint, last, sample).move)
       } else {
         @joint.drive.any_play()
       }
@@ -290,7 +290,7 @@ pub fn Tracker.add(edit self, sample: Sample) -> Reading {
     if visit is :measured(drift)
         and old @last is some(last)
         and @joint.drive.may_be_home(
-          @joint.drive.moved(old @pose, @joint.step(last, sample).move)
+          @joint.drive.moved(old @pose, step_between(@joint, last, sample).move)
         ) {
       drift == 0
     } else {

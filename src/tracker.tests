@@ -1,5 +1,8 @@
+import ./counter { Counter, SpeedLimit }
+import ./drive { Drive }
+
 // An 8-bit counter that moves by up to 100 ticks a nanosecond, with 4 ticks of slack.
-const joint = Joint {
+const wrist = Joint {
   name: "wrist",
   unit: :deg,
   counter: Counter { low: 0, high: 255 },
@@ -11,7 +14,7 @@ fn home(nanoseconds: Int, count: Int) -> Sample { Sample { nanoseconds, count, i
 fn away(nanoseconds: Int, count: Int) -> Sample { Sample { nanoseconds, count, is_home: false } }
 
 fn readings(samples: [Sample]) -> List<Reading> {
-  var tracker = Tracker(joint)
+  var tracker = Tracker(wrist)
   samples.map(sample => tracker.add(sample))
 }
 
@@ -52,16 +55,16 @@ test "slack isn't mistaken for drift when home is reached from the other side" {
 
 test "part of a tick isn't mistaken for drift, if the slack isn't a whole number of ticks" {
   // The slack is two and a half ticks, which a sound encoder counts as two or as three.
-  drive = Drive { ..joint.drive, tick: 2, slack: 5 }
+  drive = Drive { ..wrist.drive, tick: 2, slack: 5 }
   for (count, drift, ticks) in [(51, -2, 3), (52, 0, 2), (53, 0, 3), (54, 1, 3)] {
-    var tracker = Tracker(Joint { ..joint, drive })
+    var tracker = Tracker(Joint { ..wrist, drive })
     last = [home(0, 50), away(1, 20), home(2, count)].map(sample => tracker.add(sample))[2]
     expect last.visit == :measured(drift) and last.pose.ticks == ticks
   }
 }
 
 test "a first visit from the far side has to guess part of a tick, and the next one mends it" {
-  var tracker = Tracker(Joint { ..joint, drive: Drive { ..joint.drive, tick: 2, slack: 5 } })
+  var tracker = Tracker(Joint { ..wrist, drive: Drive { ..wrist.drive, tick: 2, slack: 5 } })
   samples = [away(0, 20), home(1, 52), away(2, 90), home(3, 50)]
   expect samples.filter_map(sample => tracker.add(sample).visit) == [:unmeasured, :measured(1)]
 }
@@ -94,7 +97,7 @@ test "impossible samples are refused" {
 }
 
 test "a row with no count repeats the pose, and is never certain" {
-  var tracker = Tracker(joint)
+  var tracker = Tracker(wrist)
   first = tracker.hold(-1)
   expect first.pose == Pose { ticks: 0, play: 4 } and first.status == :unhomed
   for (sample, status) in [
@@ -111,7 +114,7 @@ test "a row with no count repeats the pose, and is never certain" {
 
 test "the step after a row with no count is timed from the last count" {
   // With only the last nanosecond to go by, this would be a certain wrap to -56.
-  var tracker = Tracker(joint)
+  var tracker = Tracker(wrist)
   _ = tracker.add(home(0, 0))
   _ = tracker.hold(1)
   reading = tracker.add(away(2, 200))
@@ -119,7 +122,7 @@ test "the step after a row with no count is timed from the last count" {
 }
 
 test "time can't go back to a row with no count, or from it" {
-  var tracker = Tracker(joint)
+  var tracker = Tracker(wrist)
   if each(false, true) {
     _ = tracker.add(away(1, 0))
     expect tracker.hold(0) fails BadSample.time_runs_backward
