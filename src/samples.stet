@@ -88,28 +88,44 @@ fn LogReader.read_row(self, columns: Columns) -> Row {
   Row { line: @lines.line, time, joint: cells[columns.joint].trim(), logged }
 }
 
-// Drops the line's ending, and a byte-order mark at the start of the log.
+// Drops the line's ending, and a byte-order mark at the start of the log. Python's csv module ends
+// its lines in CR LF, which becomes CR CR LF in a file that's opened as text on Windows.
 fn content(line: [u8], is_first: Bool) -> [u8] {
   rest = if is_first { line.strip_prefix("\u{feff}") else line } else { line }
   rest.strip_suffix("\r\r\n") else rest.strip_suffix("\r\n") else rest.strip_suffix("\n") else rest
 }
 
+type LineKind = blank | cells | malformed(csv.ErrorKind)
+
+// Splits a line into cells, which it leaves in `@lines.row`.
+fn LogReader.split_line(edit self, line: [u8]) -> LineKind {
+  match @lines.add_line(content(line, is_first: @lines.line == 0)) {
+    :row if @lines.row.all(cell => cell.is_blank()) => :blank
+    :row => :cells
+    // CSV lets a quoted cell run on, but it would swallow the rows below.
+    :need_input if @lines.is_mid_row() => :malformed(:unclosed_quote)
+    :need_input => :blank
+    :invalid(reason) => :malformed(reason)
+  }
+}
+
+// The header needs no line ending, since it has no rows below it to get wrong.
+fn LogReader.may_be_cut_short(self, line: [u8]) -> Bool {
+  not line.ends_with("\n") and @columns is some(columns) and columns.needs_line_ending()
+}
+
 // Takes a line with its ending, which the last may lack. A blank line or the header gives none.
 pub fn LogReader.add_line(edit self, line: [u8]) -> Row? {
-  fault: csv.ErrorKind? = match @lines.add_line(content(line, is_first: @lines.line == 0)) {
-    :row if @lines.row.all(cell => cell.is_blank()) => return none
-    :row => none
-    // CSV lets a quoted cell run on, but it would swallow the rows below.
-    :need_input if @lines.is_mid_row() => :unclosed_quote
-    :need_input => return none
-    :invalid(reason) => reason
-  }
+  kind = @split_line(line)
+  if kind is :blank { return none }
 
-  if not line.ends_with("\n") and @columns is some(columns) and columns.needs_line_ending() {
+  // A cut can leave a quote open or split a character. It's refused first, so that the message
+  // names the cause and not one of those symptoms.
+  if @may_be_cut_short(line) {
     fail @mistake("this row has no line ending, so it may be cut short")
   }
 
-  if fault is some(reason) { fail @mistake("{reason.message()}") }
+  if kind is :malformed(reason) { fail @mistake("{reason.message()}") }
   if @columns is some(columns) { return @read_row(columns) }
   @columns = @read_header()
   none
