@@ -2,8 +2,8 @@
 import ./joint { Joint }
 import ./positions { Notation }
 import ./samples { Row }
-import ./switch { Span }
-import ./tracker { Reading, Visit }
+import ./tracker { Reading }
+import ./visit { Span, Visit }
 
 pub type JointReport {
   samples: Int = 0,
@@ -44,20 +44,23 @@ fn JointReport.measured_text(self, gains: Span, joint: Joint, notation: Notation
   "{gains_text(gains, joint, notation)} since {since} s"
 }
 
-fn JointReport.visit_text(self, visit: Visit, joint: Joint, notation: Notation) -> Text {
+// Only a switch that has a width leaves a margin, which is then given even if it's 0.
+fn margin_text(visit: Visit, joint: Joint) -> Text {
+  if joint.drive.switch_width is none { return "" }
   match visit {
-    :unmeasured => @unmeasured_text()
-    :measured(drift) => @measured_text(Span { low: drift, high: drift }, joint, notation)
-    :wide(:placed(size)) => "{@unmeasured_text()}, placed to within {ticks_text(size)}"
-    :wide(:compared(gains, _)) => {
-      text = @measured_text(gains, joint, notation)
-      if gains.has(0) {
-        "{text}, to within {ticks_text(max(-gains.low, gains.high))}"
-      } else {
-        text
-      }
-    }
+    :unmeasured(window_size) => ", placed to within {ticks_text(window_size)}"
+    :measured(gains, _) if gains.has(0) => ", to within {ticks_text(max(-gains.low, gains.high))}"
+    :measured(_, _) => ""
   }
+}
+
+fn JointReport.visit_text(self, visit: Visit, joint: Joint, notation: Notation) -> Text {
+  finding = match visit {
+    :unmeasured(_) => @unmeasured_text()
+    :measured(gains, _) => @measured_text(gains, joint, notation)
+  }
+
+  "home, {finding}{margin_text(visit, joint)}"
 }
 
 fn JointReport.add_entry(edit self, row: Row, entry: Str) {
@@ -78,9 +81,9 @@ pub fn JointReport.add(edit self, row: Row, reading: Reading, joint: Joint, nota
   @was_uncertain = reading.status == :uncertain
 
   if reading.visit is some(visit) {
-    @add_entry(row, "home, {@visit_text(visit, joint, notation)}")
+    @add_entry(row, @visit_text(visit, joint, notation))
     @last_visit_time = row.time
-    if visit is not :wide(:compared(_, is_new_reference: false)) { @reference_time = row.time }
+    if visit.becomes_reference() { @reference_time = row.time }
   }
 }
 

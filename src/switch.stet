@@ -1,19 +1,7 @@
 // Places a joint on a home switch that has a width, and compares its visits.
 import ./counter { Move }
 import ./drive { Direction, Drive, Machine, PlayRange, WidthParts }
-
-// Whole numbers of ticks, with both ends included.
-pub data Span { low: i128, high: i128 } where low <= high
-
-pub fn Span.has(self, ticks: i128) -> Bool { @low <= ticks <= @high }
-
-pub fn Span.size(self) -> i128 { @high - @low }
-
-pub spec fn Span.is_shifted(self, before: Span, ticks: Int) -> Bool {
-  @low == before.low + ticks and @high == before.high + ticks
-}
-
-pub fn Span.nearest(self, ticks: i128) -> i128 { ticks.clamp(@low, @high) }
+import ./visit { Span, Visit }
 
 // Returns the counts that cover the motor's places from `low` to `high`, in parts from a count of
 // 0. It rounds outward, since the motor may rest anywhere between two ticks.
@@ -150,10 +138,6 @@ pub fn window(drive: Drive, width: WidthParts, heading: Direction?, move: Move) 
   )
 }
 
-// A visit that has no reference is `placed` within a window of this size. Any other is `compared`,
-// and `gains` are the ticks that the count may have gained, or lost if they're negative.
-pub type Finding = placed(size: i128) | compared(gains: Span, is_new_reference: Bool)
-
 // What trusted steps have shown. It starts afresh after a doubtful one, apart from
 // `may_have_stayed`, which lasts until the next press.
 pub data Watch {
@@ -195,14 +179,14 @@ pub fn Watch.has_strayed(self, whole: Span) -> Bool {
 
 // Compares a visit's window with the reference. That's kept if it may still be right and is no
 // looser, so that a slow creep adds up until it shows.
-pub fn Watch.visit(edit self, found: Span) -> Finding {
+pub fn Watch.visit(edit self, found: Span) -> Visit {
   reference = @reference else {
     @reference = found
-    return :placed(found.size())
+    return :unmeasured(found.size())
   }
 
   gains = Span { low: reference.low - found.high, high: reference.high - found.low }
   is_new_reference = not gains.has(0) or found.size() < reference.size()
   if is_new_reference { @reference = found }
-  :compared(gains, is_new_reference)
+  :measured(gains, is_new_reference)
 }

@@ -68,23 +68,23 @@ test "the heading is the way that the count last changed, even within the slack"
 
 test "a slow creep adds up until it shows" {
   var watch = Watch {}
-  expect watch.visit(span(-2, 0)) == :placed(2)
+  expect watch.visit(span(-2, 0)) == :unmeasured(2)
   findings = [1, 1, 1, 0].map(move => {
     watch.follow(arm, move, rise: 0)
     watch.visit(span(-2, 0))
   })
 
   expect findings == [
-    :compared(span(-1, 3), false),
-    :compared(span(0, 4), false),
-    :compared(span(1, 5), true),
-    :compared(span(-2, 2), false),
+    :measured(span(-1, 3), false),
+    :measured(span(0, 4), false),
+    :measured(span(1, 5), true),
+    :measured(span(-2, 2), false),
   ]
 }
 
 test "a smaller window becomes the reference" {
   var watch = Watch { reference: span(-4, 0) }
-  expect watch.visit(span(-5, 0)) == :compared(span(-4, 5), false)
-  expect watch.visit(span(-3, 0)) == :compared(span(-4, 3), true)
+  expect watch.visit(span(-5, 0)) == :measured(span(-4, 5), false)
+  expect watch.visit(span(-3, 0)) == :measured(span(-4, 3), true)
   expect watch.reference == span(-3, 0)
 }

@@ -2,18 +2,14 @@
 import ./counter { Doubt, Move, Step }
 import ./drive { Direction, PlayRange, Pose, WidthParts }
 import ./joint { Joint }
-import ./switch { Arrival, Finding, Watch }
+import ./switch { Arrival, Watch }
+import ./visit { Span, Visit }
 
 pub data Sample { nanoseconds: Int, count: Int, is_home: Bool }
 
 // An `unhomed` joint has had no doubtful step, but its count runs from wherever the log began.
 // A certain position is shown as `held` when a row with no count repeats it.
 pub type Status = unhomed | certain | uncertain | held
-
-// A visit to the home switch. It's measured if every step since the last one was trusted, and then
-// `drift` is the ticks that the count has gained, or lost if it's negative. A switch that's `wide`
-// can only give a range.
-pub type Visit = measured(drift: i128) | unmeasured | wide(Finding)
 
 pub data Reading {
   pose: Pose,
@@ -23,9 +19,9 @@ pub data Reading {
   has_count: Bool = true,
 }
 
-// The report says that a wide switch found ticks gained or lost.
+// The report says that ticks were gained or lost.
 spec fn Reading.reports_slip(self) -> Bool {
-  @visit is some(:wide(:compared(gains, _))) and (gains.low > 0 or gains.high < 0)
+  @visit is some(:measured(gains, _)) and (gains.low > 0 or gains.high < 0)
 }
 
 pub type BadSample = count_out_of_range(count: Int) | time_runs_backward
@@ -153,7 +149,8 @@ fn Tracker.visit_point(self, sample: Sample, counted: Reading, plays: PlayRange)
     @joint.drive.at_home(@joint.drive.moving_play(plays) else pose.play)
   }
 
-  (home, if is_trusted { :measured(i128(pose.ticks) - home.ticks) } else { :unmeasured })
+  gains = Span.only(i128(pose.ticks) - home.ticks)
+  (home, if is_trusted { :measured(gains, is_new_reference: true) } else { :unmeasured(0) })
 }
 
 // The same for a switch that has a width. `watch` has followed the step, of `move` ticks.
@@ -178,7 +175,7 @@ fn Tracker.visit_wide(
     Pose { ticks: Int(ticks), play }
   }
 
-  (home, :wide(watch.visit(window)))
+  (home, watch.visit(window))
 }
 
 pub fn Tracker.add(edit self, sample: Sample) -> Reading {
@@ -238,8 +235,9 @@ pub fn Tracker.add(edit self, sample: Sample) -> Reading {
     step = step_between(@joint, last, sample)
     result.doubt == step.doubt and match result.visit {
       none => result.pose.ticks == (old @pose).ticks + step.move
-      some(:measured(drift)) => result.pose.ticks + drift == (old @pose).ticks + step.move
-      some(:unmeasured) | some(:wide(_)) => true
+      some(:measured(gains, _)) if is_point =>
+        gains.low == gains.high and result.pose.ticks + gains.low == (old @pose).ticks + step.move
+      some(_) => true
     }
   }
 
@@ -260,7 +258,7 @@ pub fn Tracker.add(edit self, sample: Sample) -> Reading {
     result.pose.play
       == if result.doubt is not none {
         @joint.drive.homing_play()
-      } else if result.visit is some(:unmeasured) {
+      } else if result.visit is some(:unmeasured(_)) {
         @joint.drive.moving_play(@joint.drive.plays_after(old @plays, move)) else followed
       } else {
         followed
@@ -287,12 +285,12 @@ pub fn Tracker.add(edit self, sample: Sample) -> Reading {
   // A visit leaves a trusted count alone if it may be true. Any other count is set to home's,
   // unless the joint was parked there.
   claim if succeeds and is_point and result.visit is some(visit) and not reads_as_parked {
-    if visit is :measured(drift)
+    if visit is :measured(gains, _)
         and old @last is some(last)
         and @joint.drive.may_be_home(
           @joint.drive.moved(old @pose, step_between(@joint, last, sample).move)
         ) {
-      drift == 0
+      gains.low == 0
     } else {
       result.pose == @joint.drive.at_home(result.pose.play)
     }
@@ -311,10 +309,8 @@ pub fn Tracker.add(edit self, sample: Sample) -> Reading {
     is_trusted = old @status == :certain and result.doubt is none
     match result.visit {
       none => (result.status == :certain) == is_trusted
-      some(:measured(_)) => is_point and is_trusted
-      some(:unmeasured) => is_point and not is_trusted
-      some(:wide(:compared(_, _))) => not is_point and is_trusted
-      some(:wide(:placed(_))) => not is_point and not is_trusted
+      some(:measured(_, _)) => is_trusted
+      some(:unmeasured(_)) => not is_trusted
     }
   }
 
@@ -392,9 +388,8 @@ pub fn Tracker.add(edit self, sample: Sample) -> Reading {
     came = (old self).came(move, result.doubt, @watch.heading)
     window = switch.window(@joint.drive, width, came, move)
     match (result.visit, (old @watch).reference) {
-      (some(:wide(:placed(size))), _) => size == window.high - window.low and after == window
-      (some(:wide(:compared(gains, is_new))), some(before)) => gains.low
-          == before.low + move - window.high
+      (some(:unmeasured(size)), _) => size == window.high - window.low and after == window
+      (some(:measured(gains, is_new)), some(before)) => gains.low == before.low + move - window.high
         and gains.high == before.high + move - window.low
         and is_new == (gains.low > 0 or gains.high < 0 or window.size() < before.size())
         and if is_new { after == window } else { after.is_shifted(before, move) }
@@ -417,13 +412,13 @@ pub fn Tracker.add(edit self, sample: Sample) -> Reading {
   // What was really gained or lost is within what a visit finds. A visit that becomes the reference
   // has its true count in it. From there the reference follows the counter, so it holds the true
   // count plus whatever has been `gained` since.
-  claim if succeeds and result.visit is some(:wide(finding)) and @watch.reference is some(after) {
+  claim if succeeds and result.visit is some(finding) and @watch.reference is some(after) {
     move = (old self).move_to(sample)
     came = (old self).came(move, result.doubt, @watch.heading)
     every arrival: Arrival {
       if arrival.fits(@joint.drive, came, move) {
-        (finding is :compared(_, false) or after.low <= arrival.true_count <= after.high)
-          and if finding is :compared(gains, _) and (old @watch).reference is some(before) {
+        (finding is :measured(_, false) or after.low <= arrival.true_count <= after.high)
+          and if finding is :measured(gains, _) and (old @watch).reference is some(before) {
             every gained: Int {
               if before.low <= arrival.true_count - move + gained <= before.high {
                 gains.low <= gained <= gains.high

@@ -13,6 +13,10 @@ const wrist = Joint {
 fn home(nanoseconds: Int, count: Int) -> Sample { Sample { nanoseconds, count, is_home: true } }
 fn away(nanoseconds: Int, count: Int) -> Sample { Sample { nanoseconds, count, is_home: false } }
 
+// These are the visits to a switch that's a point.
+const unmeasured: Visit = :unmeasured(window_size: 0)
+fn measured(drift: Int) -> Visit { :measured(Span.only(drift), is_new_reference: true) }
+
 fn readings(samples: [Sample]) -> List<Reading> {
   var tracker = Tracker(wrist)
   samples.map(sample => tracker.add(sample))
@@ -35,7 +39,7 @@ test "a gap leaves the joint uncertain until it's home" {
   samples = [home(0, 200), away(5, 10), away(6, 250), home(7, 240), away(8, 250)]
   expect counts(samples)
     == [(0, :certain), (-190, :uncertain), (-206, :uncertain), (0, :certain), (10, :certain)]
-  expect visits(samples) == [:unmeasured, :unmeasured]
+  expect visits(samples) == [unmeasured, unmeasured]
 }
 
 test "a step that's too fast leaves the joint uncertain" {
@@ -45,12 +49,12 @@ test "a step that's too fast leaves the joint uncertain" {
 
 test "a visit reports the ticks gained or lost, and corrects them" {
   samples = [home(0, 50), away(1, 90), home(2, 53), away(3, 90), home(4, 51)]
-  expect visits(samples) == [:unmeasured, :measured(3), :measured(-2)]
+  expect visits(samples) == [unmeasured, measured(3), measured(-2)]
   expect counts(samples)[3] == (37, :certain)
 }
 
 test "slack isn't mistaken for drift when home is reached from the other side" {
-  expect visits([home(0, 50), away(1, 20), home(2, 54)]) == [:unmeasured, :measured(0)]
+  expect visits([home(0, 50), away(1, 20), home(2, 54)]) == [unmeasured, measured(0)]
 }
 
 test "part of a tick isn't mistaken for drift, if the slack isn't a whole number of ticks" {
@@ -59,14 +63,14 @@ test "part of a tick isn't mistaken for drift, if the slack isn't a whole number
   for (count, drift, ticks) in [(51, -2, 3), (52, 0, 2), (53, 0, 3), (54, 1, 3)] {
     var tracker = Tracker(Joint { ..wrist, drive })
     last = [home(0, 50), away(1, 20), home(2, count)].map(sample => tracker.add(sample))[2]
-    expect last.visit == :measured(drift) and last.pose.ticks == ticks
+    expect last.visit == measured(drift) and last.pose.ticks == ticks
   }
 }
 
 test "a first visit from the far side has to guess part of a tick, and the next one mends it" {
   var tracker = Tracker(Joint { ..wrist, drive: Drive { ..wrist.drive, tick: 2, slack: 5 } })
   samples = [away(0, 20), home(1, 52), away(2, 90), home(3, 50)]
-  expect samples.filter_map(sample => tracker.add(sample).visit) == [:unmeasured, :measured(1)]
+  expect samples.filter_map(sample => tracker.add(sample).visit) == [unmeasured, measured(1)]
 }
 
 test "a joint that reaches the switch has taken up its slack, even if that wasn't known" {
@@ -74,13 +78,13 @@ test "a joint that reaches the switch has taken up its slack, even if that wasn'
   start: List<Sample> = each([], [home(-9, 50), away(-8, 30)])
   samples = start + [away(0, 53), home(1, 54), away(2, 90), home(3, 50)]
   expect counts(samples).last_items(3) == [(4, :certain), (40, :certain), (0, :certain)]
-  expect visits(samples).last() == :measured(0)
+  expect visits(samples).last() == measured(0)
 }
 
 test "a switch that stays pressed is one visit, unless there's a gap" {
-  expect visits([home(0, 50), home(1, 48)]) == [:unmeasured]
+  expect visits([home(0, 50), home(1, 48)]) == [unmeasured]
   expect counts([home(0, 50), home(1, 48)])[1] == (-2, :certain)
-  expect visits([home(0, 50), home(9, 48)]) == [:unmeasured, :unmeasured]
+  expect visits([home(0, 50), home(9, 48)]) == [unmeasured, unmeasured]
 }
 
 test "a gap doesn't move a joint that's parked on its switch" {
@@ -88,7 +92,7 @@ test "a gap doesn't move a joint that's parked on its switch" {
   ticks = each(-2, 3)
   samples = [home(0, 50), home(1, 50 + ticks), home(9, 50 + ticks), away(10, 90), home(11, 50)]
   expect counts(samples).last_items(3) == [(ticks, :certain), (40, :certain), (0, :certain)]
-  expect visits(samples) == [:unmeasured, :unmeasured, :measured(0)]
+  expect visits(samples) == [unmeasured, unmeasured, measured(0)]
 }
 
 test "impossible samples are refused" {
