@@ -17,14 +17,19 @@ pub fn Conversion.new(joints: Map<Text, Joint>, notation: Notation) -> Conversio
 }
 
 fn track(edit tracker: Tracker, row: Row) -> Reading {
-  // Each row shows its joint's pose. One with no count never moves it, and is never certain.
+  // Each row shows its joint's pose. One with no count never moves it, and is never shown as
+  // certain.
   claim if succeeds { result.pose == tracker.pose }
   claim if succeeds and row.logged is :no_count(_) {
-    result.pose == (old tracker).pose and result.status != :certain and not result.has_count
+    result.pose == (old tracker).pose
+      and positions.shown_status(result) != "certain"
+      and not result.has_count
   }
 
   // A measurement is never shown as held.
-  claim if succeeds and row.logged is :counted(_) { result.status != :held and result.has_count }
+  claim if succeeds and row.logged is :counted(_) {
+    positions.shown_status(result) != "held" and result.has_count
+  }
 
   match row.logged {
     :counted(sample) => tracker.add(sample)

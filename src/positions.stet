@@ -32,6 +32,18 @@ pub fn Notation.distance(self, parts: i128, parts_per_unit: PartsPerUnit) -> Tex
   "{sign}{whole}.{millionths.zero_pad(6)}"
 }
 
+// A certain position is only `held` in a row with no count, since that's no measurement.
+pub fn shown_status(reading: Reading) -> Str {
+  claim match (reading.status, reading.has_count) {
+    (:certain, true) => result == "certain"
+    (:certain, false) => result == "held"
+    (:uncertain, _) => result == "uncertain"
+    (:unhomed, _) => result == "unhomed"
+  }
+
+  if reading.status == :certain and not reading.has_count { "held" } else { reading.status.name }
+}
+
 fn event(reading: Reading) -> Text {
   if not reading.has_count { return "no count" }
   match (reading.doubt, reading.visit) {
@@ -52,7 +64,7 @@ pub fn row(time: Str, joint: Joint, reading: Reading, notation: Notation) -> Tex
   writer.write_cell(if slack == :absent { "" } else { slack.name })
   writer.write_cell(notation.distance(drive.position(reading.pose), drive.parts_per_unit))
   writer.write_cell(joint.unit.name)
-  writer.write_cell(reading.status.name)
+  writer.write_cell(shown_status(reading))
   writer.write_cell(event(reading))
   writer.take_text()
 }

@@ -73,7 +73,7 @@ pub fn JointReport.add(edit self, row: Row, reading: Reading, joint: Joint, nota
   match reading.status {
     :uncertain => @uncertain += 1
     :unhomed => @unhomed += 1
-    :certain | :held => {}
+    :certain => {}
   }
 
   // Only the first doubt of a stretch is listed, since a slow logger has one at every sample.

@@ -8,9 +8,9 @@ import ./visit { Span, Visit }
 pub data Sample { nanoseconds: Int, count: Int, is_home: Bool }
 
 // An `unhomed` joint has had no doubtful step, but its count runs from wherever the log began.
-// A certain position is shown as `held` when a row with no count repeats it.
-pub type Status = unhomed | certain | uncertain | held
+pub type Status = unhomed | certain | uncertain
 
+// A reading with no count repeats the pose and the status of the one before it.
 pub data Reading {
   pose: Pose,
   status: Status,
@@ -36,7 +36,6 @@ pub type Tracker {
   watch: Watch = Watch {},  // this is only used if the switch has a width
 }
   claim @joint.drive.allows(@pose) and @plays.has(@pose.play)
-  claim @status != :held
   claim if @last is some(last) {
     @last_row_nanoseconds is some(time) and last.nanoseconds <= time
   }
@@ -497,15 +496,10 @@ pub fn Tracker.hold(edit self, nanoseconds: Int) -> Reading {
 
   claim if succeeds {
     result.pose == old @pose
+      and result.status == old @status
       and result.doubt is none
       and result.visit is none
       and not result.has_count
-  }
-
-  claim if succeeds {
-    (old @status, result.status) is (:certain, :held)
-      | (:uncertain, :uncertain)
-      | (:unhomed, :unhomed)
   }
 
   // Before the joint's first count, it's shown as a log begins.
@@ -517,6 +511,5 @@ pub fn Tracker.hold(edit self, nanoseconds: Int) -> Reading {
 
   @check_order(nanoseconds)
   @last_row_nanoseconds = nanoseconds
-  status: Status = if @status == :certain { :held } else { @status }
-  Reading { pose: @pose, status, doubt: none, visit: none, has_count: false }
+  Reading { pose: @pose, status: @status, doubt: none, visit: none, has_count: false }
 }

@@ -1,5 +1,6 @@
 import ./counter { Counter, SpeedLimit }
 import ./drive { Drive }
+import ./positions
 
 // An 8-bit counter that moves by up to 100 ticks a nanosecond, with 4 ticks of slack.
 const wrist = Joint {
@@ -100,19 +101,20 @@ test "impossible samples are refused" {
   expect readings([away(1, 0), away(0, 0)]) fails BadSample.time_runs_backward
 }
 
-test "a row with no count repeats the pose, and is never certain" {
+test "a row with no count repeats the pose, and is never shown as certain" {
   var tracker = Tracker(wrist)
   first = tracker.hold(-1)
   expect first.pose == Pose { ticks: 0, play: 4 } and first.status == :unhomed
-  for (sample, status) in [
-    (away(0, 10), Status.unhomed),
-    (home(1, 5), Status.held),
-    (away(2, 7), Status.held),
-    (away(9, 50), Status.uncertain),
+  for (sample, shown) in [
+    (away(0, 10), "unhomed"),
+    (home(1, 5), "held"),
+    (away(2, 7), "held"),
+    (away(9, 50), "uncertain"),
   ] {
-    pose = tracker.add(sample).pose
-    expect tracker.hold(sample.nanoseconds)
-      == Reading { pose, status, doubt: none, visit: none, has_count: false }
+    counted = tracker.add(sample)
+    repeated = tracker.hold(sample.nanoseconds)
+    expect repeated == Reading { ..counted, doubt: none, visit: none, has_count: false }
+    expect positions.shown_status(repeated) == shown
   }
 }
 
