@@ -2,8 +2,9 @@
 import ./counter { Doubt, Move, Step }
 import ./drive { Direction, PlayRange, Pose, WidthParts }
 import ./joint { Joint }
-import ./switch { Arrival, Watch }
 import ./visit { Span, Visit }
+import ./wide_switch { Watch }
+import ./window { Approach, RealStep }
 
 pub data Sample { nanoseconds: Int, count: Int, is_home: Bool }
 
@@ -96,14 +97,15 @@ spec fn Tracker.is_arrival(self, move: Move, doubt: Doubt?) -> Bool {
 // After this move, the smallest gain or loss that the whole window allows is more than its size.
 spec fn Tracker.is_far_off(self, move: Move) -> Bool {
   (some(width), some(reference)) = (@joint.drive.switch_width, @watch.reference) else return false
-  whole = switch.window(@joint.drive, width, none, 0)
+  whole = Approach.unseen.window(@joint.drive, width)
   size = whole.high - whole.low
   reference.low + move - whole.high > size or reference.high + move - whole.low < -size
 }
 
-// The way that a visit takes the joint to have come. With none, it uses the whole window.
-spec fn Tracker.came(self, move: Move, doubt: Doubt?, heading: Direction?) -> Direction? {
-  if @is_arrival(move, doubt) and not @watch.may_have_stayed { heading } else { none }
+// How a visit takes the joint to have come.
+spec fn Tracker.approach(self, move: Move, doubt: Doubt?, heading: Direction?) -> Approach {
+  is_seen = @is_arrival(move, doubt) and not @watch.may_have_stayed
+  if is_seen and heading is some(direction) { :seen(direction, move) } else { :unseen }
 }
 
 // The switch was pressed at the last sample, and the counter hasn't changed.
@@ -162,15 +164,20 @@ fn Tracker.visit_wide(
   edit watch: Watch,
 ) -> (Pose, Visit)? {
   drive = @joint.drive
-  (is_arrival, heading) = watch.press()
-  window = switch.window(drive, width, heading, move)
-  if not is_arrival and not watch.has_strayed(window) { return none }
+  press = watch.press(move)
+  window = press.approach.window(drive, width)
+  if not press.is_arrival and not watch.is_far_off(window) { return none }
   home = if @is_parked(sample) {
     @pose
   } else {
     is_usable = counted.status == :certain or window.has(counted.pose.ticks)
     ticks = window.nearest(if is_usable { counted.pose.ticks } else { 0 })
-    play = if heading is some(direction) { drive.play_moving(direction) } else { counted.pose.play }
+    play = if press.approach is :seen(heading, _) {
+      drive.play_moving(heading)
+    } else {
+      counted.pose.play
+    }
+
     Pose { ticks: Int(ticks), play }
   }
 
@@ -358,8 +365,8 @@ pub fn Tracker.add(edit self, sample: Sample) -> Reading {
   // other is the one nearest 0.
   claim if succeeds and @joint.drive.switch_width is some(width) and result.visit is not none {
     move = (old self).move_to(sample)
-    came = (old self).came(move, result.doubt, @watch.heading)
-    window = switch.window(@joint.drive, width, came, move)
+    approach = (old self).approach(move, result.doubt, @watch.heading)
+    window = approach.window(@joint.drive, width)
     counted = (old @pose).ticks + move
     is_trusted = old @status == :certain and result.doubt is none
     target = if is_trusted or window.has(counted) { counted } else { 0 }
@@ -368,7 +375,7 @@ pub fn Tracker.add(edit self, sample: Sample) -> Reading {
     } else {
       result.pose.ticks == max(window.low, min(target, window.high))
         and result.pose.play
-          == if came is some(direction) {
+          == if approach is :seen(direction, _) {
             @joint.drive.play_moving(direction)
           } else if result.doubt is none {
             @joint.drive.moved(old @pose, move).play
@@ -384,8 +391,8 @@ pub fn Tracker.add(edit self, sample: Sample) -> Reading {
       and @joint.drive.switch_width is some(width)
       and @watch.reference is some(after) {
     move = (old self).move_to(sample)
-    came = (old self).came(move, result.doubt, @watch.heading)
-    window = switch.window(@joint.drive, width, came, move)
+    approach = (old self).approach(move, result.doubt, @watch.heading)
+    window = approach.window(@joint.drive, width)
     match (result.visit, (old @watch).reference) {
       (some(:unmeasured(size)), _) => size == window.high - window.low and after == window
       (some(:measured(gains, is_new)), some(before)) => gains.low == before.low + move - window.high
@@ -398,12 +405,12 @@ pub fn Tracker.add(edit self, sample: Sample) -> Reading {
   }
 
   // A visit never changes a true count.
-  claim if succeeds and result.visit is not none {
+  claim if succeeds and @joint.drive.switch_width is some(width) and result.visit is not none {
     move = (old self).move_to(sample)
-    came = (old self).came(move, result.doubt, @watch.heading)
-    every arrival: Arrival {
-      if arrival.fits(@joint.drive, came, move) and (old @pose).ticks + move == arrival.true_count {
-        result.pose.ticks == arrival.true_count
+    approach = (old self).approach(move, result.doubt, @watch.heading)
+    every real: RealStep {
+      if real.fits(@joint.drive, width, approach) and (old @pose).ticks + move == real.true_count {
+        result.pose.ticks == real.true_count
       }
     }
   }
@@ -411,15 +418,18 @@ pub fn Tracker.add(edit self, sample: Sample) -> Reading {
   // What was really gained or lost is within what a visit finds. A visit that becomes the reference
   // has its true count in it. From there the reference follows the counter, so it holds the true
   // count plus whatever has been `gained` since.
-  claim if succeeds and result.visit is some(finding) and @watch.reference is some(after) {
+  claim if succeeds
+      and @joint.drive.switch_width is some(width)
+      and result.visit is some(finding)
+      and @watch.reference is some(after) {
     move = (old self).move_to(sample)
-    came = (old self).came(move, result.doubt, @watch.heading)
-    every arrival: Arrival {
-      if arrival.fits(@joint.drive, came, move) {
-        (finding is :measured(_, false) or after.low <= arrival.true_count <= after.high)
+    approach = (old self).approach(move, result.doubt, @watch.heading)
+    every real: RealStep {
+      if real.fits(@joint.drive, width, approach) {
+        (finding is :measured(_, false) or after.low <= real.true_count <= after.high)
           and if finding is :measured(gains, _) and (old @watch).reference is some(before) {
             every gained: Int {
-              if before.low <= arrival.true_count - move + gained <= before.high {
+              if before.low <= real.true_count - move + gained <= before.high {
                 gains.low <= gained <= gains.high
               }
             }
@@ -439,11 +449,11 @@ pub fn Tracker.add(edit self, sample: Sample) -> Reading {
       and (old @watch).reference is some(before)
       and not result.reports_slip() {
     move = (old self).move_to(sample)
-    whole = switch.window(@joint.drive, width, none, 0)
-    every arrival: Arrival {
+    whole = Approach.unseen.window(@joint.drive, width)
+    every real: RealStep {
       every gained: Int {
-        if arrival.fits(@joint.drive, none, move)
-            and before.low <= arrival.true_count - move + gained <= before.high {
+        if real.fits(@joint.drive, width, :unseen)
+            and before.low <= real.true_count - move + gained <= before.high {
           gained.abs() <= before.high - before.low + 2 * (whole.high - whole.low)
         }
       }
@@ -466,12 +476,12 @@ pub fn Tracker.add(edit self, sample: Sample) -> Reading {
 
   var reading = Reading { pose, status, doubt: step.doubt, visit: none }
   if sample.is_home {
-    arrival = match drive.switch_width {
+    found = match drive.switch_width {
       none => @visit_point(sample, reading, plays)
       some(width) => @visit_wide(sample, reading, step.move, width, edit watch)
     }
 
-    if arrival is some((home, visit)) {
+    if found is some((home, visit)) {
       reading = Reading { pose: home, status: :certain, doubt: step.doubt, visit }
       plays = PlayRange.only(home.play)
     }
