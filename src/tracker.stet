@@ -2,14 +2,12 @@
 import ./counter { Doubt, Move, Step }
 import ./drive { Direction, PlayRange, Pose, WidthParts }
 import ./joint { Joint }
-import ./visit { Span, Visit }
+import ./progress { Progress, Status }
+import ./visit { Placement, Span, Visit }
 import ./wide_switch { Watch }
 import ./window { Approach, RealStep }
 
 pub data Sample { nanoseconds: Int, count: Int, is_home: Bool }
-
-// An `unhomed` joint has had no doubtful step, but its count runs from wherever the log began.
-pub type Status = unhomed | certain | uncertain
 
 // A reading with no count repeats the pose and the status of the one before it.
 pub data Reading {
@@ -65,20 +63,23 @@ pub fn Tracker.new(joint: Joint) -> Tracker {
   Tracker { joint, pose: Pose { ticks: 0, play: drive.homing_play() }, plays: drive.any_play() }
 }
 
-// What the counter and the speed limit make of two samples in a row.
-spec fn step_between(joint: Joint, from: Sample, to: Sample) -> Step {
-  require joint.counter.has(from.count), joint.counter.has(to.count)
-  require from.nanoseconds <= to.nanoseconds
-
-  joint.counter.step(from.count, to.count, joint.limit.reach(to.nanoseconds - from.nanoseconds))
+spec fn Tracker.is_possible(self, sample: Sample) -> Bool {
+  @joint.counter.has(sample.count) and @is_in_order(sample.nanoseconds)
 }
 
-// The ticks that are counted from the last sample to this one.
-spec fn Tracker.move_to(self, sample: Sample) -> Move {
-  require @joint.counter.has(sample.count)
-  require if @last is some(last) { last.nanoseconds <= sample.nanoseconds }
+// What the counter and the speed limit make of the last sample and this one.
+spec fn Tracker.expected_step(self, sample: Sample) -> Step {
+  require @is_possible(sample)
 
-  if @last is some(last) { step_between(@joint, last, sample).move } else { 0 }
+  last = @last else return Step { move: 0, doubt: none }
+  reach = @joint.limit.reach(sample.nanoseconds - last.nanoseconds)
+  @joint.counter.step(last.count, sample.count, reach)
+}
+
+// A sample is refused only if it's impossible, or the count would outgrow 64 bits.
+spec fn Tracker.accepts(self, sample: Sample) -> Bool {
+  @is_possible(sample)
+    and Int.min_value() <= @pose.ticks + @expected_step(sample).move <= Int.max_value()
 }
 
 // How far that moves the joint. A sample that overflows the count is refused, and moves nothing.
@@ -108,13 +109,6 @@ spec fn Tracker.approach(self, move: Move, doubt: Doubt?, heading: Direction?) -
   if is_seen and heading is some(direction) { :seen(direction, move) } else { :unseen }
 }
 
-// The switch was pressed at the last sample, and the counter hasn't changed.
-fn Tracker.has_rested(self, sample: Sample) -> Bool {
-  @last is some(last) and last.is_home and last.count == sample.count
-}
-
-fn Tracker.is_parked(self, sample: Sample) -> Bool { sample.is_home and @has_rested(sample) }
-
 spec fn Tracker.is_in_order(self, nanoseconds: Int) -> Bool {
   @last_row_nanoseconds is not some(time) or time <= nanoseconds
 }
@@ -126,7 +120,7 @@ fn Tracker.check_order(self, nanoseconds: Int) {
 }
 
 fn Tracker.step_to(self, sample: Sample) -> Step {
-  claim succeeds == (@joint.counter.has(sample.count) and @is_in_order(sample.nanoseconds))
+  claim succeeds == @is_possible(sample)
 
   if not @joint.counter.has(sample.count) { fail BadSample.count_out_of_range(sample.count) }
   @check_order(sample.nanoseconds)
@@ -135,53 +129,105 @@ fn Tracker.step_to(self, sample: Sample) -> Step {
   @joint.counter.step(last.count, sample.count, @joint.limit.reach(elapsed))
 }
 
-// Returns the corrected pose, if a pressed sample is a visit to a switch that's a point. `counted`
-// and `plays` are what the counts alone make of the sample.
-fn Tracker.visit_point(self, sample: Sample, counted: Reading, plays: PlayRange) -> (Pose, Visit)? {
-  // A switch that stays pressed is one visit, unless the joint may have left and come back unseen.
-  if @last is some(last) and last.is_home and counted.doubt is none { return none }
-  (pose, is_trusted) = (counted.pose, counted.status == :certain)
-  home = if @is_parked(sample) {
-    @pose
-  } else if is_trusted and @joint.drive.may_be_home(pose) {
-    pose
-  } else {
-    // The joint had to move to reach the switch, which may show that the assumed play was wrong.
-    @joint.drive.at_home(@joint.drive.moving_play(plays) else pose.play)
+fn Tracker.progress_to(self, sample: Sample) -> Progress {
+  claim succeeds == @accepts(sample)
+
+  claim if succeeds {
+    was_pressed = @last?.is_home == true
+    has_rested = was_pressed and @last?.count == sample.count
+    (result.was_pressed, result.is_pressed) == (was_pressed, sample.is_home)
+      and (result.has_rested, result.is_parked()) == (has_rested, has_rested and sample.is_home)
   }
 
-  gains = Span.only(i128(pose.ticks) - home.ticks)
-  (home, if is_trusted { :measured(gains, is_new_reference: true) } else { :unmeasured(0) })
+  // Only a doubtful step makes a joint uncertain.
+  claim if succeeds {
+    result.step == @expected_step(sample)
+      and result.status == if result.step.doubt is none { @status } else { :uncertain }
+  }
+
+  // The joint follows the motor through the drive's slack. After a doubtful step, the slack is
+  // assumed to be taken up in the homing direction, unless the joint is parked.
+  claim if succeeds {
+    moved = @joint.drive.moved(@pose, result.step.move)
+    result.from == @pose
+      and result.to
+        == if result.is_parked() {
+          @pose
+        } else if result.step.doubt is none {
+          moved
+        } else {
+          Pose { ticks: moved.ticks, play: @joint.drive.homing_play() }
+        }
+  }
+
+  step = @step_to(sample)
+  var progress = Progress {
+    step,
+    from: @pose,
+    to: @joint.drive.moved(@pose, step.move),
+    status: @status,
+    was_pressed: @last is some(last) and last.is_home,
+    is_pressed: sample.is_home,
+    has_rested: @last is some(last) and last.is_home and last.count == sample.count,
+  }
+
+  if step.doubt is not none {
+    progress.status = :uncertain
+
+    // Nothing is known of how the motor turned, so the slack is assumed, as it is at the start.
+    if not progress.is_parked() { progress.to.play = @joint.drive.homing_play() }
+  }
+
+  progress
 }
 
-// The same for a switch that has a width. `watch` has followed the step, of `move` ticks.
+// Returns the visit, if a pressed sample is one to a switch that's a point. `plays` has followed
+// the step.
+fn Tracker.visit_point(self, progress: Progress, plays: PlayRange) -> Placement? {
+  // A switch that stays pressed is one visit, unless the joint may have left and come back unseen.
+  if progress.was_pressed and progress.step.doubt is none { return none }
+  (counted, is_trusted) = (progress.to, progress.status == :certain)
+  pose = if progress.is_parked() or (is_trusted and @joint.drive.may_be_home(counted)) {
+    counted
+  } else {
+    // The joint had to move to reach the switch, which may show that the assumed play was wrong.
+    @joint.drive.at_home(@joint.drive.moving_play(plays) else counted.play)
+  }
+
+  if not is_trusted {
+    return Placement { pose, visit: :unmeasured(window_size: 0) }
+  }
+
+  gains = Span.only(i128(counted.ticks) - pose.ticks)
+  Placement { pose, visit: :measured(gains, is_new_reference: true) }
+}
+
+// The same for a switch that has a width. `watch` has followed the step.
 fn Tracker.visit_wide(
   self,
-  sample: Sample,
-  counted: Reading,
-  move: Move,
+  progress: Progress,
   width: WidthParts,
   edit watch: Watch,
-) -> (Pose, Visit)? {
-  drive = @joint.drive
-  press = watch.press(move)
+) -> Placement? {
+  (drive, counted) = (@joint.drive, progress.to)
+  press = watch.press(progress.step.move)
   window = press.approach.window(drive, width)
   if not press.is_arrival and not watch.is_far_off(window) { return none }
-  home = if @is_parked(sample) {
-    @pose
+  pose = if progress.is_parked() {
+    counted
   } else {
-    is_usable = counted.status == :certain or window.has(counted.pose.ticks)
-    ticks = window.nearest(if is_usable { counted.pose.ticks } else { 0 })
+    is_usable = progress.status == :certain or window.has(counted.ticks)
+    ticks = window.nearest(if is_usable { counted.ticks } else { 0 })
     play = if press.approach is :seen(heading, _) {
       drive.play_moving(heading)
     } else {
-      counted.pose.play
+      counted.play
     }
 
     Pose { ticks: Int(ticks), play }
   }
 
-  (home, watch.visit(window))
+  Placement { pose, visit: watch.visit(window) }
 }
 
 pub fn Tracker.add(edit self, sample: Sample) -> Reading {
@@ -199,17 +245,7 @@ pub fn Tracker.add(edit self, sample: Sample) -> Reading {
     result.has_count and @last_row_nanoseconds == sample.nanoseconds
   }
 
-  // A sample is refused only if it's impossible, or the count would outgrow 64 bits.
-  claim succeeds
-    == (@joint.counter.has(sample.count)
-      and (old self).is_in_order(sample.nanoseconds)
-      and if old @last is some(last) {
-        Int.min_value()
-          <= (old @pose).ticks + step_between(@joint, last, sample).move
-          <= Int.max_value()
-      } else {
-        true
-      })
+  claim succeeds == (old self).accepts(sample)
 
   // Whatever the first count is, the log begins as if at home.
   claim if succeeds and old @last is none {
@@ -237,8 +273,8 @@ pub fn Tracker.add(edit self, sample: Sample) -> Reading {
   }
 
   // The count changes by the counter's step, apart from the drift that a visit home reports.
-  claim if succeeds and old @last is some(last) {
-    step = step_between(@joint, last, sample)
+  claim if succeeds {
+    step = (old self).expected_step(sample)
     result.doubt == step.doubt and match result.visit {
       none => result.pose.ticks == (old @pose).ticks + step.move
       some(:measured(gains, _)) if is_point =>
@@ -256,10 +292,9 @@ pub fn Tracker.add(edit self, sample: Sample) -> Reading {
   // to a point leaves it as the motor took it up, unless it was assumed and the counts allow only
   // one side.
   claim if succeeds
-      and old @last is some(last)
       and not reads_as_parked
       and (is_point or result.visit is none or result.doubt is not none) {
-    move = step_between(@joint, last, sample).move
+    move = (old self).expected_step(sample).move
     followed = @joint.drive.moved(old @pose, move).play
     result.pose.play
       == if result.doubt is not none {
@@ -274,8 +309,8 @@ pub fn Tracker.add(edit self, sample: Sample) -> Reading {
   // Until that visit, any play is possible that the motor's moves haven't ruled out.
   claim if succeeds and result.status != :certain {
     @plays
-      == if old @last is some(last) and result.doubt is none {
-        @joint.drive.plays_after(old @plays, step_between(@joint, last, sample).move)
+      == if result.doubt is none {
+        @joint.drive.plays_after(old @plays, (old self).expected_step(sample).move)
       } else {
         @joint.drive.any_play()
       }
@@ -292,9 +327,8 @@ pub fn Tracker.add(edit self, sample: Sample) -> Reading {
   // unless the joint was parked there.
   claim if succeeds and is_point and result.visit is some(visit) and not reads_as_parked {
     if visit is :measured(gains, _)
-        and old @last is some(last)
         and @joint.drive.may_be_home(
-          @joint.drive.moved(old @pose, step_between(@joint, last, sample).move)
+          @joint.drive.moved(old @pose, (old self).expected_step(sample).move)
         ) {
       gains.low == 0
     } else {
@@ -323,7 +357,7 @@ pub fn Tracker.add(edit self, sample: Sample) -> Reading {
   // The rest is about a switch that has a width. The heading is the way that a trusted step last
   // changed the count.
   claim if succeeds and not is_point {
-    move = (old self).move_to(sample)
+    move = (old self).expected_step(sample).move
     rise = (old self).rise(move)
     (has_risen, has_fallen) =
       ((old @watch).has_risen or rise > 0, (old @watch).has_fallen or rise < 0)
@@ -353,7 +387,7 @@ pub fn Tracker.add(edit self, sample: Sample) -> Reading {
 
   // A press is a visit if it's an arrival, or if the count is far off. Then the slip is reported.
   claim if succeeds and not is_point {
-    move = (old self).move_to(sample)
+    move = (old self).expected_step(sample).move
     is_far_off = result.doubt is none and (old self).is_far_off(move)
     (result.visit is not none)
         == (sample.is_home and ((old self).is_arrival(move, result.doubt) or is_far_off))
@@ -364,7 +398,7 @@ pub fn Tracker.add(edit self, sample: Sample) -> Reading {
   // keeps a count that's in the window. Otherwise a trusted count moves to the nearer end, and any
   // other is the one nearest 0.
   claim if succeeds and @joint.drive.switch_width is some(width) and result.visit is not none {
-    move = (old self).move_to(sample)
+    move = (old self).expected_step(sample).move
     approach = (old self).approach(move, result.doubt, @watch.heading)
     window = approach.window(@joint.drive, width)
     counted = (old @pose).ticks + move
@@ -390,7 +424,7 @@ pub fn Tracker.add(edit self, sample: Sample) -> Reading {
   claim if succeeds
       and @joint.drive.switch_width is some(width)
       and @watch.reference is some(after) {
-    move = (old self).move_to(sample)
+    move = (old self).expected_step(sample).move
     approach = (old self).approach(move, result.doubt, @watch.heading)
     window = approach.window(@joint.drive, width)
     match (result.visit, (old @watch).reference) {
@@ -406,7 +440,7 @@ pub fn Tracker.add(edit self, sample: Sample) -> Reading {
 
   // A visit never changes a true count.
   claim if succeeds and @joint.drive.switch_width is some(width) and result.visit is not none {
-    move = (old self).move_to(sample)
+    move = (old self).expected_step(sample).move
     approach = (old self).approach(move, result.doubt, @watch.heading)
     every real: RealStep {
       if real.fits(@joint.drive, width, approach) and (old @pose).ticks + move == real.true_count {
@@ -422,7 +456,7 @@ pub fn Tracker.add(edit self, sample: Sample) -> Reading {
       and @joint.drive.switch_width is some(width)
       and result.visit is some(finding)
       and @watch.reference is some(after) {
-    move = (old self).move_to(sample)
+    move = (old self).expected_step(sample).move
     approach = (old self).approach(move, result.doubt, @watch.heading)
     every real: RealStep {
       if real.fits(@joint.drive, width, approach) {
@@ -448,7 +482,7 @@ pub fn Tracker.add(edit self, sample: Sample) -> Reading {
       and @joint.drive.switch_width is some(width)
       and (old @watch).reference is some(before)
       and not result.reports_slip() {
-    move = (old self).move_to(sample)
+    move = (old self).expected_step(sample).move
     whole = Approach.unseen.window(@joint.drive, width)
     every real: RealStep {
       every gained: Int {
@@ -460,31 +494,39 @@ pub fn Tracker.add(edit self, sample: Sample) -> Reading {
     }
   }
 
-  step = @step_to(sample)
-  drive = @joint.drive
-  var pose = drive.moved(@pose, step.move), plays = drive.plays_after(@plays, step.move)
-  var status = @status, watch = @watch
-  if step.doubt is not none {
-    // Nothing is known of how the motor turned, so the slack is assumed, as it is at the start.
-    (pose.play, plays, status) = (drive.homing_play(), drive.any_play(), :uncertain)
-    if drive.switch_width is not none {
-      watch = Watch { may_have_stayed: watch.may_have_stayed or @has_rested(sample) }
-    }
-  } else if drive.switch_width is not none {
-    watch.follow(drive, step.move, rise: drive.position(pose) - drive.position(@pose))
+  progress = @progress_to(sample)
+  (drive, step) = (@joint.drive, progress.step)
+  var plays = if step.doubt is none {
+    drive.plays_after(@plays, step.move)
+  } else {
+    drive.any_play()
   }
 
-  var reading = Reading { pose, status, doubt: step.doubt, visit: none }
-  if sample.is_home {
-    found = match drive.switch_width {
-      none => @visit_point(sample, reading, plays)
-      some(width) => @visit_wide(sample, reading, step.move, width, edit watch)
+  var watch = @watch
+  if drive.switch_width is not none {
+    if step.doubt is none {
+      watch.follow(drive, step.move, rise: drive.position(progress.to) - drive.position(@pose))
+    } else {
+      watch = Watch { may_have_stayed: watch.may_have_stayed or progress.has_rested }
     }
+  }
 
-    if found is some((home, visit)) {
-      reading = Reading { pose: home, status: :certain, doubt: step.doubt, visit }
-      plays = PlayRange.only(home.play)
-    }
+  placement = match drive.switch_width {
+    _ if not sample.is_home => none
+    none => @visit_point(progress, plays)
+    some(width) => @visit_wide(progress, width, edit watch)
+  }
+
+  var reading = Reading {
+    pose: progress.to,
+    status: progress.status,
+    doubt: step.doubt,
+    visit: none,
+  }
+
+  if placement is some(found) {
+    (reading.pose, reading.status, reading.visit) = (found.pose, :certain, found.visit)
+    plays = PlayRange.only(found.pose.play)
   }
 
   (@last, @pose, @plays, @status, @watch) = (sample, reading.pose, plays, reading.status, watch)

@@ -1,4 +1,5 @@
 // What a visit to a home switch finds, whichever kind of switch it is.
+import ./drive { Pose }
 
 // Whole numbers of ticks, with both ends included.
 pub data Span { low: i128, high: i128 } where low <= high
@@ -23,3 +24,6 @@ pub fn Span.nearest(self, ticks: i128) -> i128 { ticks.clamp(@low, @high) }
 pub type Visit = unmeasured(window_size: i128) | measured(gains: Span, is_new_reference: Bool)
 
 pub fn Visit.becomes_reference(self) -> Bool { self is not :measured(_, is_new_reference: false) }
+
+// A visit, and the pose that it leaves the joint in.
+pub data Placement { pose: Pose, visit: Visit }
