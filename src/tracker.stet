@@ -1,9 +1,10 @@
 // Follows one joint from sample to sample, and keeps track of what can be trusted.
 import ./counter { Doubt, Move, Step }
-import ./drive { Direction, PlayRange, Pose, WidthParts }
+import ./drive { Direction, Drive, Pose, WidthParts }
 import ./joint { Joint }
+import ./point_switch { PointSwitch }
 import ./progress { Progress, Status }
-import ./visit { Placement, Span, Visit }
+import ./visit { Placement, Visit }
 import ./wide_switch { Watch }
 import ./window { Approach, RealStep }
 
@@ -30,15 +31,15 @@ pub type Tracker {
   last: Sample? = none,  // the next step is timed from this, and not from a row with no count
   last_row_nanoseconds: Int? = none,  // with a count or without
   pub readonly pose: Pose,
-  plays: PlayRange,  // while this has several, the pose's play is only an assumption
+  point: PointSwitch,  // this is only used if the switch has no width
   status: Status = :unhomed,
   watch: Watch = Watch {},  // this is only used if the switch has a width
 }
-  claim @joint.drive.allows(@pose) and @plays.has(@pose.play)
+  claim @joint.drive.allows(@pose)
   claim if @last is some(last) {
     @last_row_nanoseconds is some(time) and last.nanoseconds <= time
   }
-  claim if @status == :certain { @plays == PlayRange.only(@pose.play) }
+  claim if @joint.drive.switch_width is none { @point.agrees_with(@pose.play, @status) }
   claim (@watch.reference is not none)
     == (@status == :certain and @joint.drive.switch_width is not none)
   claim if @joint.drive.switch_width is none { @watch == Watch {} }
@@ -51,7 +52,7 @@ pub type Tracker {
     @status == :unhomed
       and @pose.ticks == 0
       and @pose.play == @joint.drive.homing_play()
-      and @plays == @joint.drive.any_play()
+      and @point == PointSwitch(@joint.drive)
       and @watch == Watch {}
   }
 
@@ -60,7 +61,7 @@ pub fn Tracker.new(joint: Joint) -> Tracker {
   claim result.last_row_nanoseconds is none
 
   drive = joint.drive
-  Tracker { joint, pose: Pose { ticks: 0, play: drive.homing_play() }, plays: drive.any_play() }
+  Tracker { joint, pose: Pose { ticks: 0, play: drive.homing_play() }, point: PointSwitch(drive) }
 }
 
 spec fn Tracker.is_possible(self, sample: Sample) -> Bool {
@@ -181,28 +182,17 @@ fn Tracker.progress_to(self, sample: Sample) -> Progress {
   progress
 }
 
-// Returns the visit, if a pressed sample is one to a switch that's a point. `plays` has followed
-// the step.
-fn Tracker.visit_point(self, progress: Progress, plays: PlayRange) -> Placement? {
-  // A switch that stays pressed is one visit, unless the joint may have left and come back unseen.
-  if progress.was_pressed and progress.step.doubt is none { return none }
-  (counted, is_trusted) = (progress.to, progress.status == :certain)
-  pose = if progress.is_parked() or (is_trusted and @joint.drive.may_be_home(counted)) {
-    counted
-  } else {
-    // The joint had to move to reach the switch, which may show that the assumed play was wrong.
-    @joint.drive.at_home(@joint.drive.moving_play(plays) else counted.play)
-  }
-
-  if not is_trusted {
-    return Placement { pose, visit: :unmeasured(window_size: 0) }
-  }
-
-  gains = Span.only(i128(counted.ticks) - pose.ticks)
-  Placement { pose, visit: :measured(gains, is_new_reference: true) }
+spec fn point_after(
+  before: PointSwitch,
+  drive: Drive,
+  progress: Progress,
+) -> (PointSwitch, Placement?) {
+  var point = before
+  placement = point.add(drive, progress)
+  (point, placement)
 }
 
-// The same for a switch that has a width. `watch` has followed the step.
+// Returns the visit, if a pressed sample is one. `watch` has followed the step.
 fn Tracker.visit_wide(
   self,
   progress: Progress,
@@ -272,75 +262,23 @@ pub fn Tracker.add(edit self, sample: Sample) -> Reading {
       }
   }
 
-  // The count changes by the counter's step, apart from the drift that a visit home reports.
+  // Between visits, the joint is where its counts put it.
   claim if succeeds {
-    step = (old self).expected_step(sample)
-    result.doubt == step.doubt and match result.visit {
-      none => result.pose.ticks == (old @pose).ticks + step.move
-      some(:measured(gains, _)) if is_point =>
-        gains.low == gains.high and result.pose.ticks + gains.low == (old @pose).ticks + step.move
-      some(_) => true
-    }
+    progress = (old self).progress_to(sample)
+    result.doubt == progress.step.doubt and (result.visit is not none or result.pose == progress.to)
   }
 
-  // Between visits and gaps, the joint follows the motor through the drive's slack.
-  claim if succeeds and result.doubt is none and result.visit is none {
-    result.pose == @joint.drive.moved(old @pose, i128(result.pose.ticks) - (old @pose).ticks)
+  // Even at a visit, a doubtful step leaves the slack as it's assumed to be.
+  claim if succeeds and result.doubt is not none and not reads_as_parked {
+    result.pose.play == @joint.drive.homing_play()
   }
 
-  // After a doubtful step, the slack is assumed to be taken up in the homing direction. A visit
-  // to a point leaves it as the motor took it up, unless it was assumed and the counts allow only
-  // one side.
-  claim if succeeds
-      and not reads_as_parked
-      and (is_point or result.visit is none or result.doubt is not none) {
-    move = (old self).expected_step(sample).move
-    followed = @joint.drive.moved(old @pose, move).play
-    result.pose.play
-      == if result.doubt is not none {
-        @joint.drive.homing_play()
-      } else if result.visit is some(:unmeasured(_)) {
-        @joint.drive.moving_play(@joint.drive.plays_after(old @plays, move)) else followed
-      } else {
-        followed
-      }
-  }
-
-  // Until that visit, any play is possible that the motor's moves haven't ruled out.
-  claim if succeeds and result.status != :certain {
-    @plays
-      == if result.doubt is none {
-        @joint.drive.plays_after(old @plays, (old self).expected_step(sample).move)
-      } else {
-        @joint.drive.any_play()
-      }
-  }
-
-  // Every arrival at a point is a visit. A switch that stays pressed isn't another one, unless the
-  // step was doubtful.
+  // The switch is told of every sample, and its visits place the joint.
   claim if succeeds and is_point {
-    (result.visit is not none)
-      == (sample.is_home and ((old @last)?.is_home != true or result.doubt is not none))
-  }
-
-  // A visit leaves a trusted count alone if it may be true. Any other count is set to home's,
-  // unless the joint was parked there.
-  claim if succeeds and is_point and result.visit is some(visit) and not reads_as_parked {
-    if visit is :measured(gains, _)
-        and @joint.drive.may_be_home(
-          @joint.drive.moved(old @pose, (old self).expected_step(sample).move)
-        ) {
-      gains.low == 0
-    } else {
-      result.pose == @joint.drive.at_home(result.pose.play)
-    }
-  }
-
-  // So it puts the joint less than a tick from home, and exactly there in the homing direction.
-  claim if succeeds and is_point and result.visit is not none and not reads_as_parked {
-    error = @joint.drive.position(result.pose) - @joint.drive.home
-    error.abs() < @joint.drive.tick.abs()
-      and (error == 0 or result.pose.play != @joint.drive.homing_play())
+    (point, placement) = point_after(old @point, @joint.drive, (old self).progress_to(sample))
+    @point == point
+      and result.visit == placement?.visit
+      and (placement is none or result.pose == placement?.pose)
   }
 
   // Once trust is lost, only a visit restores it. Nobody is told of a drift that could be a missed
@@ -496,12 +434,6 @@ pub fn Tracker.add(edit self, sample: Sample) -> Reading {
 
   progress = @progress_to(sample)
   (drive, step) = (@joint.drive, progress.step)
-  var plays = if step.doubt is none {
-    drive.plays_after(@plays, step.move)
-  } else {
-    drive.any_play()
-  }
-
   var watch = @watch
   if drive.switch_width is not none {
     if step.doubt is none {
@@ -512,8 +444,8 @@ pub fn Tracker.add(edit self, sample: Sample) -> Reading {
   }
 
   placement = match drive.switch_width {
-    _ if not sample.is_home => none
-    none => @visit_point(progress, plays)
+    none => @point.add(drive, progress)
+    some(_) if not sample.is_home => none
     some(width) => @visit_wide(progress, width, edit watch)
   }
 
@@ -526,10 +458,9 @@ pub fn Tracker.add(edit self, sample: Sample) -> Reading {
 
   if placement is some(found) {
     (reading.pose, reading.status, reading.visit) = (found.pose, :certain, found.visit)
-    plays = PlayRange.only(found.pose.play)
   }
 
-  (@last, @pose, @plays, @status, @watch) = (sample, reading.pose, plays, reading.status, watch)
+  (@last, @pose, @status, @watch) = (sample, reading.pose, reading.status, watch)
   @last_row_nanoseconds = sample.nanoseconds
   reading
 }

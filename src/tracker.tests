@@ -1,6 +1,7 @@
 import ./counter { Counter, SpeedLimit }
 import ./drive { Drive }
 import ./positions
+import ./visit { Span }
 
 // An 8-bit counter that moves by up to 100 ticks a nanosecond, with 4 ticks of slack.
 const wrist = Joint {
