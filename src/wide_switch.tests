@@ -5,37 +5,37 @@ fn span(low: i128, high: i128) -> Span { Span { low, high } }
 
 test "a press is an arrival at first, and then only once the joint has risen and fallen" {
   passing = Press { is_arrival: false, approach: :unseen }
-  var watch = Watch {}
-  expect watch.press(0) == Press { is_arrival: true, approach: :unseen }
-  _ = watch.visit(span(-4, 0))
-  watch.follow(arm, -5, rise: -50)
-  expect watch.press(-5) == passing
+  var switch = WideSwitch(100)
+  expect switch.press(0) == Press { is_arrival: true, approach: :unseen }
+  _ = switch.compare(span(-4, 0))
+  switch.follow(arm, -5, rise: -50)
+  expect switch.press(-5) == passing
 
   // The fall was before the last press, and crossing the slack isn't a fall.
-  watch.follow(arm, 9, rise: 70)
-  watch.follow(arm, -1, rise: 0)
-  expect watch.press(-1) == passing
-  watch.follow(arm, -9, rise: -80)
-  watch.follow(arm, 3, rise: 10)
-  expect watch.press(3) == Press { is_arrival: true, approach: :seen(:forward, 3) }
+  switch.follow(arm, 9, rise: 70)
+  switch.follow(arm, -1, rise: 0)
+  expect switch.press(-1) == passing
+  switch.follow(arm, -9, rise: -80)
+  switch.follow(arm, 3, rise: 10)
+  expect switch.press(3) == Press { is_arrival: true, approach: :seen(:forward, 3) }
 }
 
 test "the heading is the way that the count last changed, even within the slack" {
-  var watch = Watch {}
+  var switch = WideSwitch(100)
   headings = [0, 9, -1, 0].map(move => {
-    watch.follow(Drive { ..arm, tick: -10 }, move, rise: 0)
-    watch.heading
+    switch.follow(Drive { ..arm, tick: -10 }, move, rise: 0)
+    switch.heading
   })
 
   expect headings == [none, :backward, :forward, :forward]
 }
 
 test "a slow creep adds up until it shows" {
-  var watch = Watch {}
-  expect watch.visit(span(-2, 0)) == :unmeasured(2)
+  var switch = WideSwitch(100)
+  expect switch.compare(span(-2, 0)) == :unmeasured(2)
   findings = [1, 1, 1, 0].map(move => {
-    watch.follow(arm, move, rise: 0)
-    watch.visit(span(-2, 0))
+    switch.follow(arm, move, rise: 0)
+    switch.compare(span(-2, 0))
   })
 
   expect findings == [
@@ -47,8 +47,8 @@ test "a slow creep adds up until it shows" {
 }
 
 test "a smaller window becomes the reference" {
-  var watch = Watch { reference: span(-4, 0) }
-  expect watch.visit(span(-5, 0)) == :measured(span(-4, 5), false)
-  expect watch.visit(span(-3, 0)) == :measured(span(-4, 3), true)
-  expect watch.reference == span(-3, 0)
+  var switch = WideSwitch { width: 100, reference: span(-4, 0) }
+  expect switch.compare(span(-5, 0)) == :measured(span(-4, 5), false)
+  expect switch.compare(span(-3, 0)) == :measured(span(-4, 3), true)
+  expect switch.reference == span(-3, 0)
 }
