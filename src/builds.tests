@@ -6,6 +6,7 @@ import ./robot
 
 pub type Few = Int where 1 <= it <= 4
 pub type Small = Int where 0 <= it <= 12
+pub type SmallSigned = Int where -6 <= it <= 6
 pub type Speed = Int where 1 <= it <= 256
 pub type Width = Int where 1 <= it <= 48  // of a switch, in quarters of a tick
 
@@ -22,7 +23,7 @@ pub data Build {
   ticks_per_turn: Few,
   pairs: Pairs,
   output: Output,
-  low: Small,
+  first_count: SmallSigned,
   extra_size: Small,
   is_reversed: Bool,
   speed: Speed,  // in quarters of a tick each second
@@ -34,7 +35,6 @@ pub data Build {
   homes_forward: Bool,
 }
 
-fn Build.first_count(self) -> Int { @low - 6 }
 pub fn Build.counter_size(self) -> Int { 4 + 3 * @extra_size }
 
 pub fn Build.unit(self) -> Str {
@@ -96,7 +96,7 @@ fn Build.stages(self) -> List<Text> {
 
 // Returns the lines that describe this joint.
 pub fn Build.description(self, name: Str) -> List<Text> {
-  last_count = @first_count() + @counter_size() - 1
+  last_count = @first_count + @counter_size() - 1
   speed = if @limits_motor {
     "{three_places(15_000 * @speed / @ticks_per_turn)} motor_rpm"
   } else {
@@ -112,7 +112,7 @@ pub fn Build.description(self, name: Str) -> List<Text> {
   settings: List<Text> = [
     "joint {name}",
     "encoder {@ticks_per_turn} ticks/turn",
-    "counter {@first_count()}..{last_count}{if @is_reversed { " reversed" } else { "" }}",
+    "counter {@first_count}..{last_count}{if @is_reversed { " reversed" } else { "" }}",
     "top_speed {speed}",
     "slack {slack}",
     "home {three_places(@home)} {@unit()} moving {if @homes_forward { "forward" } else { "backward" }}",
@@ -156,7 +156,7 @@ pub fn Build.read_fraction(self, text: Str) -> Int {
 pub fn Build.home_grains(self) -> Int { @home * @thousandth() }
 
 pub fn Build.log_line(self, name: Str, milliseconds: Int, total_count: Int, is_home: Bool) -> Text {
-  count = @first_count() + total_count.floor_mod(@counter_size())
+  count = @first_count + total_count.floor_mod(@counter_size())
   "{milliseconds}e-3,{name},{count},{if is_home { 1 } else { 0 }}"
 }
 

@@ -1,12 +1,18 @@
 // A plain model of the position log and the report, for a robot with two joints. It models each
 // joint by itself, so the program can't let one joint's rows disturb the other's.
-import ./builds { Build, Mechanism, Small, Width, convert }
+import ./builds { Build, Mechanism, Small, SmallSigned, Width, convert }
 import ./positions { Notation }
 
 type Name = arm | lift
 
 // `wait` is in eighths of a second, and each joint has its own clock.
-data Entry { joint: Name, wait: Small, change: Small, is_home: Bool, follows_blank_line: Bool }
+data Entry {
+  joint: Name,
+  wait: Small,
+  change: SmallSigned,
+  is_home: Bool,
+  follows_blank_line: Bool,
+}
 
 // What the model made of a sample. `drift` is how far a visit to a point found the count from
 // home's, and `finding` is what's said of a visit to a wide switch.
@@ -191,7 +197,7 @@ fn Model.place(self) -> Text {
 
 // Returns the entry's line in the log of counts, and its row in the position log.
 fn Model.add(edit self, entry: Entry, line: Int) -> (Text, Text) {
-  count = (@count + entry.change - 6).floor_mod(@build.counter_size())
+  count = (@count + entry.change).floor_mod(@build.counter_size())
   parked = if @was_home and entry.is_home and count == @count { @mechanism } else { none }
   @waited += entry.wait
   doubt = if @outcomes.any(outcome => outcome.has_count) { @turn_to(count) } else { none }
@@ -346,7 +352,7 @@ test "a log that has rows with no count gives what the plain model does" (
 test "a log where every step is trusted gives what the plain model does" (
   drawn: Build,
   width: Width,
-  trips: List<List<(Small, Bool, Bool)>>,
+  trips: List<List<(SmallSigned, Bool, Bool)>>,
 ) {
   build = Build { ..drawn, extra_size: 12, speed: 48, limits_motor: true }
   entries = trips.flat_map(trip => trip.map(((change, is_home, _)) => Entry {

@@ -1,5 +1,5 @@
 // A simulated robot that keeps to its top speed, and whose encoder may miss ticks or add them.
-import ./builds { Build, Few, Mechanism, Small, Width, convert }
+import ./builds { Build, Few, Mechanism, Small, SmallSigned, Width, convert }
 
 type Eighths = Int where 0 <= it <= 7
 
@@ -7,8 +7,8 @@ type Eighths = Int where 0 <= it <= 7
 // unless it `moves_whole_ticks`.
 data Setup { build: Build, phase: Eighths, moves_whole_ticks: Bool }
 
-// A move of up to six ticks either way.
-data Move { ticks: Small, eighths: Eighths }
+// A drawn move of the motor, of up to six ticks either way.
+data Jog { ticks: SmallSigned, eighths: Eighths }
 
 // Where the robot really was at a sample: the ticks that had passed, and the joint's position.
 // `miscount` is what the encoder had added by then.
@@ -65,13 +65,14 @@ fn Rig.move(edit self, grains: Int, miscount: Int = 0, is_home: Bool = false) {
   })
 }
 
-fn Rig.grains(self, move: Move) -> Int {
-  grains = min(8 * (move.ticks - 6) + move.eighths, 48) * @build.tick() / 8
+fn Rig.grains(self, jog: Jog) -> Int {
+  tick = @build.tick()
+  grains = min(jog.ticks * tick + jog.eighths * tick / 8, 6 * tick)
   grains - grains.floor_mod(@stride)
 }
 
-fn Rig.wander(edit self, moves: [Move]) {
-  for move in moves { @move(@grains(move)) }
+fn Rig.wander(edit self, jogs: [Jog]) {
+  for jog in jogs { @move(@grains(jog)) }
 }
 
 // Turns by some grains, up to a tick at a time.
@@ -132,7 +133,7 @@ fn Setup.without_gaps(self) -> Setup {
 
 test "a position that's marked certain is where the robot really was" (
   setup: Setup,
-  trips: List<List<Move>>,
+  trips: List<List<Jog>>,
 ) {
   var rig = Rig(setup)
   for trip in trips {
@@ -147,7 +148,7 @@ test "a position that's marked certain is where the robot really was" (
 
 test "a sound encoder gains and loses nothing, from whichever side it reaches home" (
   setup: Setup,
-  trips: List<List<Move>>,
+  trips: List<List<Jog>>,
 ) {
   var rig = Rig(setup.without_gaps())
   for trip in trips {
@@ -165,8 +166,8 @@ test "a joint that's seen to reach the switch is placed truly, however the log l
   is_on_far_side: Bool,
   ticks_away: Few,
   is_new_log: Bool,
-  detour: List<Move>?,
-  after: List<Move>,
+  detour: List<Jog>?,
+  after: List<Jog>,
 ) {
   var rig = Rig(setup.without_gaps())
   (tick, slack) = (rig.build.tick(), rig.mechanism.slack)
@@ -193,9 +194,9 @@ test "a joint that's seen to reach the switch is placed truly, however the log l
 
 test "a pause in the log costs nothing while the joint is parked at home" (
   setup: Setup,
-  before: List<Move>,
+  before: List<Jog>,
   ticks_into_slack: Small,
-  after: List<Move>,
+  after: List<Jog>,
 ) {
   var rig = Rig(setup.without_gaps())
   rig.wander(before)
@@ -214,7 +215,7 @@ test "a pause in the log costs nothing while the joint is parked at home" (
 
 test "the ticks that an encoder really gained or lost are reported" (
   setup: Setup,
-  trip: List<Move>,
+  trip: List<Jog>,
   ticks: Few,
   is_gain: Bool,
 ) {
@@ -232,11 +233,11 @@ fn Rig.lose_count(edit self) { @lines[@lines.size - 1] = "{@milliseconds}e-3,j,,
 // The motor may reverse unseen here, which can put the slack on the wrong side, but not the count.
 test "a certain count is true, however far the robot went while its encoder was unread" (
   setup: Setup,
-  moves: List<(Move, Bool)>,
+  jogs: List<(Jog, Bool)>,
 ) {
   var rig = Rig(setup)
-  for (move, is_unread) in moves {
-    rig.wander([move])
+  for (jog, is_unread) in jogs {
+    rig.wander([jog])
     if is_unread { rig.lose_count() }
   }
 
@@ -248,9 +249,11 @@ test "a certain count is true, however far the robot went while its encoder was 
   }
 }
 
-// The robot wanders, and its encoder may slip by up to three ticks. Then it heads for its switch
-// with steps as long as `pace`.
-data Trip { pauses: Bool, moves: List<Move>, slip: Small?, pace: Move }
+type Slip = Int where -3 <= it <= 3  // in ticks
+
+// The robot wanders, and its encoder may slip. Then it heads for its switch with steps as long as
+// `pace`.
+data Trip { pauses: Bool, jogs: List<Jog>, slip: Slip?, pace: Jog }
 
 fn Rig.is_on_switch(self, width: Width) -> Bool {
   (low, high) = @build.edges(width)
@@ -280,8 +283,8 @@ fn Rig.pass(edit self, width: Width, grains: Int, miscount: Int = 0) {
 
 fn Rig.travel(edit self, width: Width, trip: Trip) {
   if trip.pauses { @pause() }
-  for move in trip.moves { @pass(width, @grains(move)) }
-  if trip.slip is some(slip) { @pass(width, 0, miscount: slip / 2 - 3) }
+  for jog in trip.jogs { @pass(width, @grains(jog)) }
+  if trip.slip is some(slip) { @pass(width, 0, miscount: slip) }
   side = (@mechanism.joint * @outward()).sign()
   pace = max(@grains(trip.pace).abs(), @stride)
   while not @is_on_switch(width) and (@mechanism.joint * @outward()).sign() == side {
@@ -330,12 +333,12 @@ fn Rig.check_true_counts(self, rows: [Text]) {
 test "a wide switch brackets what was really gained or lost, and never changes a true count" (
   setup: Setup,
   width: Width,
-  unlogged: List<Move>?,
+  unlogged: List<Jog>?,
   trips: List<Trip>,
 ) {
   var rig = Rig(setup.without_gaps())
-  if unlogged is some(moves) {
-    rig.wander(moves)
+  if unlogged is some(jogs) {
+    rig.wander(jogs)
     rig.restart_log()
     rig.pass(width, 0)
   }
@@ -368,10 +371,10 @@ test "a wide switch finds a slip that's larger than both windows" (
 
 // The robot wanders with a sound encoder, which may be dead for the way back to the switch. There
 // its belt skips by some ticks, for as many samples as `skips`.
-data Outing { moves: List<Move>, is_dead: Bool, skip: Small, skips: Small }
+data Outing { jogs: List<Jog>, is_dead: Bool, skip: SmallSigned, skips: Small }
 
 fn Rig.go_out(edit self, width: Width, outing: Outing) {
-  for move in outing.moves { @pass(width, @grains(move)) }
+  for jog in outing.jogs { @pass(width, @grains(jog)) }
   while not @is_on_switch(width) {
     grains = -@mechanism.joint.sign() * @outward() * @build.tick() / 8
     var after = Rig { ..self, lines: [], truths: [] }
@@ -380,7 +383,7 @@ fn Rig.go_out(edit self, width: Width, outing: Outing) {
     @move(grains, miscount: -missed, is_home: after.is_on_switch(width))
   }
 
-  for _ in 0..outing.skips { @move(0, miscount: outing.skip - 6, is_home: true) }
+  for _ in 0..outing.skips { @move(0, miscount: outing.skip, is_home: true) }
 }
 
 test "a joint on a wide switch is never shown far from it, whatever its encoder does" (
@@ -409,17 +412,17 @@ test "a joint on a wide switch is never shown far from it, whatever its encoder 
   }
 }
 
-// The switch reads as released at the end of a pause, and for these moves, wherever the joint is.
-// Some of the moves follow another pause.
-type Bounce = List<(Move, Bool)>
+// The switch reads as released at the end of a pause, and for these jogs, wherever the joint is.
+// Some of the jogs follow another pause.
+type Bounce = List<(Jog, Bool)>
 
 fn Rig.bounce_after_pause(edit self, width: Width, bounce: Bounce) {
   @pause()
   @move(0)
-  for (move, pauses) in bounce {
+  for (jog, pauses) in bounce {
     if pauses { @pause() }
     @milliseconds += 1
-    @move(@grains(move) / 4)
+    @move(@grains(jog) / 4)
   }
 
   @pass(width, 0)
@@ -433,9 +436,9 @@ test "a switch that bounces after a pause blames no sound encoder, and changes n
   var rig = Rig(setup.without_gaps())
   for (trip, bounce) in trips {
     rig.travel(width, trip)
-    if bounce is some(moves) and rig.is_on_switch(width) {
+    if bounce is some(jogs) and rig.is_on_switch(width) {
       rig.pass(width, 0)
-      rig.bounce_after_pause(width, moves)
+      rig.bounce_after_pause(width, jogs)
     }
   }
 

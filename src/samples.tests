@@ -112,7 +112,7 @@ test "each line gets a row of its own, or the first that can't is refused" (
   }
 }
 
-type Few = Int where 0 <= it <= 3
+type ZeroCount = Int where 0 <= it <= 3
 
 table Ending | text: Str {
   unix       | "\n"
@@ -128,9 +128,9 @@ table Blank | text: Str {
 }
 
 // How a tool may write a row. `zeros` follow a point in its count, and in its `home` cell.
-data Spelling { blank_lines: List<List<Blank>>, zeros: (Few, Few), ending: Ending }
+data Spelling { blank_lines: List<List<Blank>>, zeros: (ZeroCount, ZeroCount), ending: Ending }
 
-fn with_zeros(number: Int, zeros: Few) -> Text {
+fn with_zeros(number: Int, zeros: ZeroCount) -> Text {
   if zeros == 0 { "{number}" } else { "{number}.{"0".repeat(zeros)}" }
 }
 
