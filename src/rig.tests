@@ -1,5 +1,6 @@
 // A simulated robot that keeps to its top speed, and whose encoder may miss ticks or add them.
-import ./builds { Build, Few, Mechanism, Small, SmallSigned, Width, convert }
+import ./builds { Build, Few, Mechanism, Small, SmallSigned, Width }
+import ./outputs { Comparison, ShownRow }
 
 type Eighths = Int where 0 <= it <= 7
 
@@ -108,17 +109,21 @@ fn Rig.pause(edit self) { @milliseconds += 1_000_000 }
 // What was logged so far is thrown away.
 fn Rig.restart_log(edit self) { (@lines, @truths) = ([], []) }
 
+// Runs the program on what was logged. Returns the position log's rows, and the report.
+fn Rig.convert(self, width: Width? = none) -> (List<ShownRow>, Text) {
+  (rows, report) = builds.convert(@build.description("j") + @build.switch_lines(width), @lines)
+  (rows.map(row => ShownRow.read(row)), report)
+}
+
 // A row that's marked certain has the true count. Its position is less than a tick from the true
 // one, and is exactly that if the motor only ever stopped on whole ticks. Both may be off by
 // `guessed_ticks` more. Returns the report.
 fn Rig.check_rows(self, guessed_ticks: Int = 0) -> Text {
-  (rows, report) = convert(@build.description("j"), @lines)
+  (rows, report) = @convert()
   for index, row in rows {
-    cells = row.split(',').list()
-    if cells[6] != "certain" { continue }
-    ticks = cells[2].to_int() else panic("a count is a whole number")
-    expect (ticks - @truths[index].ticks).abs() <= guessed_ticks
-    error = (@build.read_fraction(cells[4]) - @truths[index].grains).abs()
+    if row.status != "certain" { continue }
+    expect (row.ticks - @truths[index].ticks).abs() <= guessed_ticks
+    error = (@build.read_fraction(row.position) - @truths[index].grains).abs()
     expect error < if @has_split_a_tick { (1 + guessed_ticks) * @build.tick() } else { 1 }
   }
 
@@ -223,7 +228,7 @@ test "the ticks that an encoder really gained or lost are reported" (
   rig.wander(trip)
   rig.move(0, miscount: if is_gain { ticks } else { -ticks })
   rig.home()
-  (_, report) = convert(rig.build.description("j"), rig.lines)
+  (_, report) = rig.convert()
   expect report.contains("home, {if is_gain { "gained" } else { "lost" }} {ticks} tick")
 }
 
@@ -241,11 +246,10 @@ test "a certain count is true, however far the robot went while its encoder was 
     if is_unread { rig.lose_count() }
   }
 
-  (rows, _) = convert(rig.build.description("j"), rig.lines)
+  (rows, _) = rig.convert()
   for index, row in rows {
-    expect not row.contains("too fast")
-    cells = row.split(',').list()
-    if cells[6] == "certain" { expect cells[2].to_int() == rig.truths[index].ticks }
+    expect not row.event.contains("too fast")
+    if row.status == "certain" { expect row.ticks == rig.truths[index].ticks }
   }
 }
 
@@ -292,40 +296,25 @@ fn Rig.travel(edit self, width: Width, trip: Trip) {
   }
 }
 
-fn whole(word: Str) -> Int { word.to_int() else panic("this isn't a whole number") }
-
-// Returns the least and the most that an entry of the report says was gained.
-fn reported_gains(entry: Str) -> (Int, Int)? {
-  match entry.words().list()[5..] {
-    ["no", .., "within", most, _] => (-whole(most), whole(most))
-    ["gained", least, "to", most, ..] => (whole(least), whole(most))
-    ["lost", least, "to", most, ..] => (-whole(most), -whole(least))
-    ["gained", ticks, ..] => (whole(ticks), whole(ticks))
-    ["lost", ticks, ..] => (-whole(ticks), -whole(ticks))
-    else => none
-  }
+// Returns what the encoder had added by the sample that has this time.
+fn Rig.miscount_at(self, time: Str) -> Int {
+  index = @lines.find_where(line => line.starts_with("{time},")) else panic("a visit is a sample")
+  @truths[index].miscount
 }
 
 // What was really gained or lost is within what each entry says.
 fn Rig.check_gains(self, report: Str) {
-  for entry in report.lines().filter(line => line.contains("): home, ")) {
-    (least, most) = reported_gains(entry) else continue
-    words = entry.words().list()
-    since = words[1 + (words.find("since") else panic("a comparison says since when"))]
-    (some(then), some(now)) = (
-      @lines.find_where(line => line.starts_with("{since},")),
-      @lines.find_where(line => line.starts_with("{words[0]},")),
-    ) else panic("a visit is a sample")
-    expect least <= @truths[now].miscount - @truths[then].miscount <= most
+  for entry in report.lines().filter_map(Comparison.read) {
+    expect entry.least <= @miscount_at(entry.time) - @miscount_at(entry.since) <= entry.most
   }
 }
 
 // A count that was true stays true through any trusted step with no miscount, even at a visit.
-fn Rig.check_true_counts(self, rows: [Text]) {
-  is_true =
-    List.filled_by(rows.size, at => whole(rows[at].split(',').list()[2]) == @truths[at].ticks)
+fn Rig.check_true_counts(self, rows: [ShownRow]) {
+  is_true = List.filled_by(rows.size, at => rows[at].ticks == @truths[at].ticks)
   for at in 1..rows.size {
-    is_sound = @truths[at].miscount == @truths[at - 1].miscount and not rows[at].contains("gap")
+    is_sound =
+      @truths[at].miscount == @truths[at - 1].miscount and not rows[at].event.contains("gap")
     expect is_true[at] or not (is_true[at - 1] and is_sound)
   }
 }
@@ -344,7 +333,7 @@ test "a wide switch brackets what was really gained or lost, and never changes a
   }
 
   for trip in trips { rig.travel(width, trip) }
-  (rows, report) = convert(rig.build.description("j") + rig.build.switch_lines(width), rig.lines)
+  (rows, report) = rig.convert(width)
   expect not report.contains("too fast")
   rig.check_gains(report)
   rig.check_true_counts(rows)
@@ -365,7 +354,7 @@ test "a wide switch finds a slip that's larger than both windows" (
     for _ in 0..12 { rig.pass(width, -tick) }
   }
 
-  (_, report) = convert(rig.build.description("j") + rig.build.switch_lines(width), rig.lines)
+  (_, report) = rig.convert(width)
   expect report.contains("home, {if is_gain { "gained" } else { "lost" }} 2 to 4 ticks")
 }
 
@@ -393,13 +382,12 @@ test "a joint on a wide switch is never shown far from it, whatever its encoder 
 ) {
   var rig = Rig(setup.without_gaps())
   for outing in outings { rig.go_out(width, outing) }
-  (rows, report) = convert(rig.build.description("j") + rig.build.switch_lines(width), rig.lines)
+  (rows, report) = rig.convert(width)
 
   // The whole window is at most this large. A slip can hide in it, in the reference's window, and
   // in as much again, which is allowed for a late release.
   size = (rig.build.width_grains(width) + rig.mechanism.slack).ceil_div(rig.build.tick()) + 1
-  errors =
-    List.filled_by(rows.size, at => whole(rows[at].split(',').list()[2]) - rig.truths[at].ticks)
+  errors = List.filled_by(rows.size, at => rows[at].ticks - rig.truths[at].ticks)
   for at in 1..rows.size {
     if not rig.lines[at].ends_with(",1") { continue }
     expect errors[at].abs() <= 3 * size
@@ -407,7 +395,8 @@ test "a joint on a wide switch is never shown far from it, whatever its encoder 
     // Nor is a larger slip put right without a word.
     slipped = errors[at - 1] + rig.truths[at].miscount - rig.truths[at - 1].miscount
     if slipped.abs() > 3 * size {
-      expect report.contains("(line {at + 2}): home, {if slipped > 0 { "gained" } else { "lost" }}")
+      line = at + 2  // the header is line 1
+      expect report.contains("(line {line}): home, {if slipped > 0 { "gained" } else { "lost" }}")
     }
   }
 }
@@ -442,7 +431,7 @@ test "a switch that bounces after a pause blames no sound encoder, and changes n
     }
   }
 
-  (rows, report) = convert(rig.build.description("j") + rig.build.switch_lines(width), rig.lines)
+  (rows, report) = rig.convert(width)
   rig.check_gains(report)
   rig.check_true_counts(rows)
 }
