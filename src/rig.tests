@@ -43,8 +43,10 @@ fn Rig.outward(self) -> Int {
 
 fn Rig.turned(self) -> Int { @mechanism.motor - @build.homed_mechanism().motor }
 
-fn Rig.ticks(self) -> Int {
-  (@turned() * @build.count_sign() + @phase * @build.tick() / 8).floor_div(@build.tick())
+// Returns the true count for a motor that's at this place.
+fn Rig.ticks_at(self, motor: Int) -> Int {
+  turned = motor - @build.homed_mechanism().motor
+  (turned * @build.count_sign() + @phase * @build.tick() / 8).floor_div(@build.tick())
 }
 
 // Turns the motor outward by some grains as fast as it may, and then logs a sample.
@@ -57,7 +59,7 @@ fn Rig.move(edit self, grains: Int, miscount: Int = 0, is_home: Bool = false) {
   )
   @miscount += miscount
   if grains % tick != 0 { @has_split_a_tick = true }
-  ticks = @ticks()
+  ticks = @ticks_at(@mechanism.motor)
   @lines.push(@build.log_line("j", @milliseconds, ticks + @miscount, is_home))
   @truths.push(Truth {
     ticks,
@@ -259,10 +261,20 @@ type Slip = Int where -3 <= it <= 3  // in ticks
 // `pace`.
 data Trip { pauses: Bool, jogs: List<Jog>, slip: Slip?, pace: Jog }
 
-fn Rig.is_on_switch(self, width: Width) -> Bool {
+// What a move of the motor would do: the ticks that would pass, and where the joint would end.
+data Forecast { ticks: Int, is_on_switch: Bool }
+
+fn Rig.forecast(self, width: Width, grains: Int) -> Forecast {
+  var after = copy @mechanism
+  after.turn(grains * @outward())
   (low, high) = @build.edges(width)
-  low <= @mechanism.joint <= high
+  Forecast {
+    ticks: @ticks_at(after.motor) - @ticks_at(@mechanism.motor),
+    is_on_switch: low <= after.joint <= high,
+  }
 }
+
+fn Rig.is_on_switch(self, width: Width) -> Bool { @forecast(width, grains: 0).is_on_switch }
 
 // Returns 1 if the logged count last changed outward, -1 if inward, and 0 if it never has.
 fn Rig.heading(self) -> Int {
@@ -274,15 +286,14 @@ fn Rig.heading(self) -> Int {
 // Moves past a switch that has a width. An arrival keeps to the terms of NOTES.md's rule 8: it has
 // no miscount, and if the count last changed the other way, it goes far enough to tick.
 fn Rig.pass(edit self, width: Width, grains: Int, miscount: Int = 0) {
-  var after = Rig { ..self, lines: [], truths: [] }
-  after.mechanism.turn(grains * @outward())
-  arrives = after.is_on_switch(width) and not @is_on_switch(width)
-  if arrives and after.ticks() == @ticks() and @heading() == -grains.sign() {
+  forecast = @forecast(width, grains)
+  arrives = forecast.is_on_switch and not @is_on_switch(width)
+  if arrives and forecast.ticks == 0 and @heading() == -grains.sign() {
     return @pass(width, grains + grains.sign() * @stride)
   }
 
   @milliseconds += 1  // so that each sample has a time of its own
-  @move(grains, if arrives { 0 } else { miscount }, is_home: after.is_on_switch(width))
+  @move(grains, if arrives { 0 } else { miscount }, is_home: forecast.is_on_switch)
 }
 
 fn Rig.travel(edit self, width: Width, trip: Trip) {
@@ -366,10 +377,9 @@ fn Rig.go_out(edit self, width: Width, outing: Outing) {
   for jog in outing.jogs { @pass(width, @grains(jog)) }
   while not @is_on_switch(width) {
     grains = -@mechanism.joint.sign() * @outward() * @build.tick() / 8
-    var after = Rig { ..self, lines: [], truths: [] }
-    after.mechanism.turn(grains * @outward())
-    missed = if outing.is_dead { after.ticks() - @ticks() } else { 0 }
-    @move(grains, miscount: -missed, is_home: after.is_on_switch(width))
+    forecast = @forecast(width, grains)
+    missed = if outing.is_dead { forecast.ticks } else { 0 }
+    @move(grains, miscount: -missed, is_home: forecast.is_on_switch)
   }
 
   for _ in 0..outing.skips { @move(0, miscount: outing.skip, is_home: true) }
