@@ -26,6 +26,10 @@ data Outcome {
   has_count: Bool = true,
 }
 
+// What either kind of switch is told of a sample. `resting` is where the joint was, if the switch
+// was pressed at the last count and the counter reads the same.
+data Seen { is_home: Bool, is_doubtful: Bool, is_trusted: Bool, resting: Mechanism? }
+
 // A visit to a wide switch, its window, and how many trusted steps had been counted by then.
 data Reference { time: Text, window: List<Int>, steps: Int }
 
@@ -111,6 +115,18 @@ fn Model.shift_home(edit self) {
   @mechanism = Mechanism { slack: homed.slack, motor, joint: motor + gap }
 }
 
+// Returns the drift, if the sample is a visit to a switch that's a point.
+fn Model.visit_point(edit self, seen: Seen) -> Int? {
+  if not seen.is_home or (@was_home and not seen.is_doubtful) { return none }
+  counted = @ticks()
+  if not seen.is_trusted { @correct_assumed_slack() }
+
+  // A trusted count that's less than a tick from home may be true.
+  if not seen.is_trusted or @mechanism.joint.abs() >= @build.tick() { @shift_home() }
+  @mechanism = seen.resting else @mechanism
+  counted - @ticks()
+}
+
 // Returns whether the count last changed forward, if a trusted step has changed it.
 fn Model.came_forward(self) -> Bool? {
   (try @moves.last_where(move => move != 0)) * @signed_tick() > 0
@@ -190,6 +206,32 @@ fn Model.compare(edit self, window: [Int], time: Str) -> Text {
   "{verb} {least} to {most} ticks ({near} to {far} {@build.unit()}) {since}"
 }
 
+// Returns what the report says, if the sample is a visit to a wide switch.
+fn Model.visit_wide(edit self, seen: Seen, width: Width, time: Str) -> Text? {
+  if seen.is_doubtful and seen.resting is not none { @has_paused_on_switch = true }
+  if not seen.is_home { return none }
+  has_turned = @rises.any(rise => rise > 0) and @rises.any(rise => rise < 0)
+  @rises = []
+  has_arrived = not seen.is_trusted or has_turned
+  if not has_arrived and not @is_far_off(width) { return none }
+
+  came_forward = if has_arrived and not @has_paused_on_switch { @came_forward() } else { none }
+  @has_paused_on_switch = false
+  window = @window(width, came_forward)
+  @place_in(window, came_forward, seen.is_trusted)
+  @mechanism = seen.resting else @mechanism
+  @compare(window, time)
+}
+
+// Lets some eighths of a second pass, and returns the time as the log writes it.
+fn Model.wait(edit self, eighths: Small) -> Text {
+  @waited += eighths
+  @milliseconds += 125 * eighths
+  "{@milliseconds}e-3"
+}
+
+fn Model.status(self) -> Text { @outcomes.last()?.status else "unhomed" }
+
 fn Model.place(self) -> Text {
   position = @distance(@build.home_grains() + @mechanism.joint)
   "{@ticks()},{@mechanism.side()},{position},{@build.unit()}"
@@ -197,45 +239,35 @@ fn Model.place(self) -> Text {
 
 // Returns the entry's line in the log of counts, and its row in the position log.
 fn Model.add(edit self, entry: Entry, line: Int) -> (Text, Text) {
+  time = @wait(entry.wait)
   count = (@count + entry.change).floor_mod(@build.counter_size())
-  parked = if @was_home and entry.is_home and count == @count { @mechanism } else { none }
-  @waited += entry.wait
+  resting = if @was_home and count == @count { @mechanism } else { none }
   doubt = if @outcomes.any(outcome => outcome.has_count) { @turn_to(count) } else { none }
-  var status: Text = @outcomes.last()?.status else "unhomed", drift: Int? = none
-  var events = List<Text>()
+  var status = @status(), events = List<Text>()
   if doubt is some(label) {
     events.push(label)
     status = "uncertain"
   }
 
-  @milliseconds += 125 * entry.wait
-  time = "{@milliseconds}e-3"
-  var finding: Text? = none
-  if @width is some(width) {
-    has_turned = @rises.any(rise => rise > 0) and @rises.any(rise => rise < 0)
-    if doubt is not none and @was_home and count == @count { @has_paused_on_switch = true }
-    has_arrived = status != "certain" or has_turned
-    if entry.is_home and (has_arrived or @is_far_off(width)) {
-      came_forward = if has_arrived and not @has_paused_on_switch { @came_forward() } else { none }
-      @has_paused_on_switch = false
-      window = @window(width, came_forward)
-      @place_in(window, came_forward, is_trusted: status == "certain")
-      @mechanism = parked else @mechanism
-      (finding, status) = (@compare(window, time), "certain")
-      events.push("home")
-    }
-  } else if entry.is_home and (not @was_home or doubt is not none) {
-    counted = @ticks()
-    if status != "certain" { @correct_assumed_slack() }
-
-    // A trusted count that's less than a tick from home may be true.
-    if status != "certain" or @mechanism.joint.abs() >= @build.tick() { @shift_home() }
-    @mechanism = parked else @mechanism
-    (drift, status) = (counted - @ticks(), "certain")
-    events.push("home")
+  seen = Seen {
+    is_home: entry.is_home,
+    is_doubtful: doubt is not none,
+    is_trusted: status == "certain",
+    resting,
   }
 
-  if entry.is_home { @rises = [] }
+  var drift: Int? = none, finding: Text? = none
+  if @width is some(width) {
+    finding = @visit_wide(seen, width, time)
+  } else {
+    drift = @visit_point(seen)
+  }
+
+  if drift is not none or finding is not none {
+    events.push("home")
+    status = "certain"
+  }
+
   (@count, @waited, @was_home) = (count, 0, entry.is_home)
   row = "{time},{@name},{@place()},{status},{events.join(" then ")}\n"
   @outcomes.push(Outcome { line, time, status, doubt, drift, finding })
@@ -244,10 +276,8 @@ fn Model.add(edit self, entry: Entry, line: Int) -> (Text, Text) {
 
 // The same, if the logger failed to read the entry's count.
 fn Model.add_unread(edit self, entry: Entry, line: Int) -> (Text, Text) {
-  @waited += entry.wait
-  @milliseconds += 125 * entry.wait
-  time = "{@milliseconds}e-3"
-  status: Text = @outcomes.last()?.status else "unhomed"
+  time = @wait(entry.wait)
+  status = @status()
   row = "{time},{@name},{@place()},{if status == "certain" { "held" } else { status }},no count\n"
   @outcomes.push(Outcome { line, time, status, has_count: false })
   ("{time},{@name},,{if entry.is_home { 1 } else { 0 }}", row)
