@@ -190,7 +190,7 @@ test "a joint that's seen to reach the switch is placed truly, however the log l
   // The counts can't show which way a joint came if it came by less than a tick.
   while rig.mechanism.joint.abs() < tick { rig.move(tick) }
 
-  // Nor can they show where in a tick the far side of the slack is (see NOTES.md).
+  // Nor can they show where in a tick the far side of the slack is (see README.md's limits).
   has_to_guess = rig.mechanism.joint * rig.outward() < 0 and slack % tick != 0
   rig.reach_switch()
   rig.wander(after)
